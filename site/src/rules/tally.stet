@@ -1,0 +1,48 @@
+// What a site can know about an answer. Its quality is left out on purpose, since tallies are all
+// that a ranking method is given.
+
+pub const answer_count = 5
+
+// The day runs from 08:00 to midnight, and one visitor comes in each minute of it.
+pub const day_length = 960
+
+pub type AnswerId = Int where 0 <= it < answer_count
+
+// A number of minutes since 08:00. An answer that's posted at `day_length` has missed everyone.
+pub type Minute = Int where 0 <= it <= day_length
+
+// What one visitor did with one answer.
+pub type Reaction = unreached | read | upvoted | downvoted
+
+pub data Tally {
+  key answer: AnswerId,
+  posted: Minute,
+  readers: Int = 0,
+  up: Int = 0,
+  down: Int = 0,
+} where 0 <= up and 0 <= down and up <= readers and down <= readers - up
+
+pub fn Tally.votes(self) -> Int { @up + @down }
+
+pub fn Tally.score(self) -> Int { @up - @down }
+
+// Returns the tally once one more visitor has come and gone.
+pub fn Tally.after(self, reaction: Reaction) -> Tally {
+  match reaction {
+    :unreached => self
+    :read => Tally { ..self, readers: @readers + 1 }
+    :upvoted => Tally { ..self, readers: @readers + 1, up: @up + 1 }
+    :downvoted => Tally { ..self, readers: @readers + 1, down: @down + 1 }
+  }
+}
+
+// The lowest approval rate that the votes make plausible, in millionths. This is the lower end of
+// Wilson's 95% interval, so a few votes count for little, however good they are.
+pub fn Tally.cautious_approval(self) -> Int {
+  if @up == 0 { return 0 }
+  z = 1.96
+  (up, down, votes) = (F64(@up), F64(@down), F64(@votes()))
+  doubt = z * (up * down / votes + z * z / 4.0).sqrt()
+  rate = (up + z * z / 2.0 - doubt) / (votes + z * z)
+  (rate * 1_000_000.0).round().to_int_clamped(0, 1_000_000)
+}

@@ -1,0 +1,23 @@
+fn voted(up: Int, down: Int) -> Tally {
+  Tally { answer: 0, posted: 0, readers: up + down, up, down }
+}
+
+// These are the published lower ends of Wilson's interval, to a tenth of a percent.
+test "cautious approval is the lower end of Wilson's interval" {
+  tenths = [(3, 0), (10, 0), (18, 2), (50, 50), (0, 7), (0, 0)].map(
+    ((up, down)) => (voted(up, down).cautious_approval() + 500) / 1000
+  )
+  expect tenths == [438, 722, 699, 404, 0, 0]
+}
+
+test "an upvote always helps, and a downvote never does" (up: u8, down: u8) {
+  tally = voted(up, down)
+  expect tally.after(:upvoted).cautious_approval() > tally.cautious_approval()
+  expect tally.after(:downvoted).cautious_approval() <= tally.cautious_approval()
+  expect tally.after(:read).cautious_approval() == tally.cautious_approval()
+}
+
+test "cautious approval is never above the plain rate" (up: u8, down: u8) {
+  tally = voted(up, down)
+  expect tally.cautious_approval() * tally.votes() <= tally.up * 1_000_000
+}
