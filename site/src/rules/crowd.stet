@@ -1,0 +1,51 @@
+// The visitors. All of a visitor's luck is drawn here, before any page has been ordered, so the
+// same person can be shown any number of pages.
+import random
+import ./tally { AnswerId, Reaction, answer_count, day_length }
+
+// The share of its voters, in percent, that an answer would please if everyone read it.
+pub type Quality = Int where 0 <= it <= 100
+
+// The chance, in percent, that someone who has read an answer goes on to the next.
+pub type Patience = Int where 0 <= it <= 100
+
+pub type Depth = Int where 1 <= it <= answer_count
+
+const voting_chance = 50
+
+pub data Visitor {
+  // How many answers they read before they give up.
+  depth: Depth,
+  // For each answer, the least quality that they'd vote up, or none if they wouldn't bother to
+  // vote.
+  standards: [Quality?; answer_count],
+}
+
+// What the visitor does if they get as far as this answer.
+pub fn Visitor.opinion(self, answer: AnswerId, quality: Quality) -> Reaction {
+  standard = @standards[answer] else return :read
+  if quality >= standard { :upvoted } else { :downvoted }
+}
+
+// Returns a day's visitors. A seed gives people with the same tastes, whatever their patience is.
+pub fn gather(seed: Int, patience: Patience) -> List<Visitor> {
+  claim result.size == day_length
+
+  var rng = random.new(seed)
+  List.filled_by(day_length, _ => draw_visitor(edit rng, patience))
+}
+
+fn draw_visitor(edit rng: random.Rng, patience: Patience) -> Visitor {
+  var visitor = Visitor { depth: answer_count, standards: [none; answer_count] }
+  for answer in 0..answer_count {
+    would_vote = rng.below(100) < voting_chance
+    standard = Quality(rng.between(1, 100))
+    if would_vote { visitor.standards[answer] = standard }
+  }
+
+  for depth in 1..answer_count {
+    if rng.below(100) >= patience { visitor.depth = min(visitor.depth, depth) }
+  }
+
+  visitor
+}
