@@ -1,0 +1,109 @@
+// One day under one ranking method: each visitor is shown a page, reads from the top and votes.
+import ./crowd { Quality, Visitor }
+import ./ranking { Ranking }
+import ./tally { AnswerId, Minute, Reaction, Tally, answer_count }
+
+pub data Answer { posted: Minute, quality: Quality }
+pub type Answers = [Answer; answer_count]
+
+pub data Visit {
+  visitor: Visitor,
+  // The page as the visitor found it, from the top down.
+  page: List<Tally>,
+  // Every answer's tally once they had left, by the answer's id.
+  tallies: List<Tally>,
+}
+
+// Whether the visitor read as far down as this answer.
+pub fn Visit.reached(self, answer: AnswerId) -> Bool {
+  claim result == (any at in 0..@page.size { at < @visitor.depth and @page[at].answer == answer })
+
+  @page[..min(@visitor.depth, @page.size)].any(tally => tally.answer == answer)
+}
+
+pub fn Visit.reaction(self, answer: AnswerId, answers: Answers) -> Reaction {
+  if @reached(answer) { @visitor.opinion(answer, answers[answer].quality) } else { :unreached }
+}
+
+// Where the answer was on the visitor's page, counting from 0, or none if it wasn't posted yet.
+pub fn Visit.position(self, answer: AnswerId) -> Int? {
+  @page.find_where(tally => tally.answer == answer)
+}
+
+// Returns each minute's visit.
+pub fn play(ranking: Ranking, answers: Answers, crowd: [Visitor]) -> List<Visit> {
+  claim is_day(result, ranking, answers, crowd)
+
+  var visits = List<Visit>()
+  var tallies = blank_tallies(answers)
+  for minute, visitor in crowd {
+    invariant visits.size == minute and tallies == found_at(minute, visits, answers)
+    invariant is_by_id(tallies)
+    invariant is_day(visits, ranking, answers, crowd[..minute])
+
+    visit = receive(visitor, ranking.page(tallies, minute), tallies, answers)
+    tallies = visit.tallies
+    visits.push(visit)
+  }
+
+  visits
+}
+
+fn blank_tallies(answers: Answers) -> List<Tally> {
+  // Nothing about an answer's quality goes into its tally.
+  claim result.size == answer_count
+  claim every id: AnswerId {
+    result[id] == Tally { answer: id, posted: answers[id].posted }
+  }
+
+  List.filled_by(answer_count, id => Tally { answer: id, posted: answers[id].posted })
+}
+
+fn receive(visitor: Visitor, take page: List<Tally>, found: [Tally], answers: Answers) -> Visit {
+  proved require is_by_id(found)
+  claim result.visitor == visitor and result.page == page and is_by_id(result.tallies)
+  claim is_counted(result, found, answers) and is_fair(result, found)
+
+  var visit = Visit { visitor, page, tallies: [] }
+  visit.tallies = found.map(tally => tally.after(visit.reaction(tally.answer, answers)))
+  visit
+}
+
+// The visitors come in order, each is shown what the method makes of the tallies so far, and
+// nothing but their reactions changes those tallies.
+pub spec fn is_day(visits: [Visit], ranking: Ranking, answers: Answers, crowd: [Visitor]) -> Bool {
+  visits.size == crowd.size and every minute, visit in visits {
+    found = found_at(minute, visits, answers)
+    visit.visitor == crowd[minute]
+      and visit.page == ranking.page(found, minute)
+      and is_counted(visit, found, answers)
+      and is_fair(visit, found)
+  }
+}
+
+// A visit adds at most one vote to an answer that it reached, and leaves any other as it was.
+spec fn is_fair(visit: Visit, found: [Tally]) -> Bool {
+  every id: AnswerId {
+    (was, now) = (found[id], visit.tallies[id])
+    if visit.reached(id) {
+      was.up <= now.up and was.down <= now.down and now.up + now.down <= was.up + was.down + 1
+    } else {
+      now == was
+    }
+  }
+}
+
+spec fn is_counted(visit: Visit, found: [Tally], answers: Answers) -> Bool {
+  every id: AnswerId {
+    visit.tallies[id] == found[id].after(visit.reaction(id, answers))
+  }
+}
+
+// The tallies as the visitor of this minute finds them.
+spec fn found_at(minute: Int, visits: [Visit], answers: Answers) -> [Tally] {
+  if minute == 0 { blank_tallies(answers) } else { visits[minute - 1].tallies }
+}
+
+spec fn is_by_id(tallies: [Tally]) -> Bool {
+  tallies.size == answer_count and every id: AnswerId { tallies[id].answer == id }
+}
