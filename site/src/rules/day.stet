@@ -76,6 +76,8 @@ pub spec fn is_day(visits: [Visit], ranking: Ranking, answers: Answers, crowd: [
     found = found_at(minute, visits, answers)
     visit.visitor == crowd[minute]
       and visit.page == ranking.page(found, minute)
+      and is_by_id(found)
+      and is_by_id(visit.tallies)
       and is_counted(visit, found, answers)
       and is_fair(visit, found)
   }

@@ -1,0 +1,66 @@
+// The same day under every method, and the verdict on them.
+import ./crowd { Patience, Visitor }
+import ./day { Answers, Visit }
+import ./ranking { Method, Ranking, TrialLength }
+import ./tally { AnswerId, answer_count, day_length }
+
+pub type Seed = Int where 1 <= it <= 9999
+
+pub data Setup { answers: Answers, seed: Seed, patience: Patience, trial_length: TrialLength }
+
+pub fn Setup.visitors(self) -> List<Visitor> { crowd.gather(@seed, @patience) }
+
+pub fn Setup.ranking(self, method: Method) -> Ranking {
+  Ranking { method, trial_length: @trial_length }
+}
+
+pub fn Setup.best(self) -> AnswerId {
+  claim every other in @answers { @answers[result].quality >= other.quality }
+
+  var best: AnswerId = 0
+  for id in 1..answer_count {
+    if @answers[id].quality > @answers[best].quality { best = id }
+  }
+
+  best
+}
+
+// One method's day. `shown` is how many of its visitors read as far as the best answer.
+pub data Run { key method: Method, visits: List<Visit>, shown: Int }
+
+pub type Contest { pub readonly setup: Setup, pub readonly runs: List<Run> }
+  // Every method takes part, and all of them face the same answers and the same visitors.
+  claim @runs.size == Method.all.size
+  claim every at, run in @runs {
+    run.method == Method.all[at]
+      and day.is_day(run.visits, @setup.ranking(run.method), @setup.answers, @setup.visitors())
+  }
+  claim every run in @runs {
+    run.shown == run.visits.count(visit => visit.reached(@setup.best()))
+  }
+
+pub fn Contest.new(setup: Setup) -> Contest {
+  claim result.setup == setup
+
+  visitors = setup.visitors()
+  Contest { setup, runs: Method.all.map(method => run_method(method, setup, visitors)) }
+}
+
+fn run_method(method: Method, setup: Setup, visitors: [Visitor]) -> Run {
+  best = setup.best()
+  visits = day.play(setup.ranking(method), setup.answers, visitors)
+  shown = visits.count(visit => visit.reached(best))
+  Run { method, visits, shown }
+}
+
+pub fn Contest.run(self, method: Method) -> read Run { @runs[Int(method)] }
+
+// Returns every method that showed the best answer most often, so there are several in a tie.
+pub fn Contest.winners(self) -> List<Method> {
+  claim not result.is_empty()
+  claim every run in @runs {
+    result.has(run.method) == (every other in @runs { run.shown >= other.shown })
+  }
+
+  @runs.filter(run => @runs.all(other => other.shown <= run.shown)).map(run => run.method)
+}

@@ -1,0 +1,33 @@
+import ./story
+
+test "everyone who comes after the best answer sees it, if nobody gives up" {
+  contest = Contest(Setup { ..story.setup, patience: 100 })
+  expect contest.runs.map(run => run.shown) == [660, 660, 660]
+  expect contest.winners() == [:raw, :cautious, :trial]
+}
+
+test "if nobody reads past the top, only a trial shows a late answer" {
+  contest = Contest(Setup { ..story.setup, patience: 0 })
+  expect contest.run(:raw).shown == 0 and contest.run(:cautious).shown == 0
+  expect contest.winners() == [:trial]
+}
+
+test "a trial of no readers ties with cautious approval" {
+  expect Contest(Setup { ..story.setup, trial_length: 0 }).winners() == [:cautious, :trial]
+}
+
+test "the count in a verdict is the best answer's own count of readers" (setup: Setup) {
+  for run in Contest(setup).runs {
+    expect run.shown == run.visits[day_length - 1].tallies[setup.best()].readers
+  }
+}
+
+test "a visitor who reaches an answer under two methods treats it alike" {
+  contest = Contest(story.setup)
+  for minute in 0..day_length {
+    for answer in 0..answer_count {
+      reactions = contest.runs.map(run => run.visits[minute].reaction(answer, story.setup.answers))
+      expect Set.of(reactions.filter(reaction => reaction != :unreached)).size <= 1
+    }
+  }
+}
