@@ -1,6 +1,7 @@
 // The day that the page tells of.
 import ./contest { Setup }
-import ./day { Answer }
+import ./day { Answer, Visit }
+import ./tally { Tally, day_length }
 
 pub const setup = Setup {
   answers: [
@@ -16,3 +17,10 @@ pub const setup = Setup {
   patience: 40,
   trial_length: 30,
 }
+
+// The story's day as most sites would order it.
+pub fn visits() -> List<Visit> {
+  day.play(setup.ranking(:raw), setup.answers, setup.visitors())
+}
+
+pub const final_tallies: List<Tally> = visits()[day_length - 1].tallies
