@@ -15,3 +15,28 @@ test "an answer can be dragged to the top" {
   tab.drag(css(".name", text: "Auntie Ding"), css("#guess h3"))
   expect tab.texts(css("#guess .up")) == ["55", "322", "27", "122", "2"]
 }
+
+test "quality stays hidden until the reader has ranked" {
+  tab = open_tab("/")
+  expect not tab.screen().contains("92%") and not tab.screen().contains("Wring the cabbage")
+  tab.click("Reveal their hidden quality")
+  expect tab.has_text(css("#guess .best"), "Wring the cabbage")
+  expect tab.texts(css(".quality b")) == ["65%", "55%", "72%", "92%", "40%"]
+  expect tab.texts(css(".quality small"))
+    == ["3rd best", "4th best", "2nd best", "The best", "The worst"]
+  expect tab.texts(css("#guess .posted"))
+    == ["posted 08:00", "posted 08:40", "posted 10:00", "posted 13:00", "posted 18:00"]
+  expect tab.has_text(css(".marks"), "You put the best answer 4th. You got 5 of 10 pairs")
+  expect tab.has_text(css(".marks"), "downvotes, got 7,")
+}
+
+test "a ranking made with the keys is the one that's marked, and is then final" {
+  tab = open_tab("/")
+  tab.press_in("Move Auntie Ding", "space")
+  for _ in 0..3 { tab.press("up") }
+  tab.press("space")
+  tab.click("Reveal their hidden quality")
+  expect tab.texts(css(".quality b")) == ["92%", "65%", "55%", "72%", "40%"]
+  expect tab.has_text(css(".marks"), "You found the best answer. You got 8 of 10 pairs")
+  expect not tab.is_visible("Move Auntie Ding")
+}
