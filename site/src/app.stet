@@ -1,5 +1,7 @@
 import messages
 import ./chapters/guess { Guess }
+import ./chapters/playback
+import ./chapters/watch { Watch }
 import ./parts/steamers { Steamers }
 
 table Say | text: Literal? {
@@ -18,7 +20,15 @@ view Page() at "/" {
         <p>{say(:lead)}</p>
         <Steamers/>
       </header>
-      <Guess/>
+      <Guess on.next={start_watching()}/>
     </div>
+    if guess.is_revealed {
+      <Watch/>
+    }
   </main>
+}
+
+fn start_watching() {
+  Window.scroll_to("watch")
+  playback.play()
 }

@@ -19,6 +19,7 @@ table Say                                 | text: Literal? {
   true_place(place: Int)                  | `{place, selectordinal, =1 {The best} =5 {The worst} two {#nd best} few {#rd best} other {#th best}}`
   your_place(place: Int)                  | `{place, selectordinal, =1 {You found the best answer.} two {You put the best answer #nd.} few {You put the best answer #rd.} other {You put the best answer #th.}}`
   marks(yours: Int, pairs: Int, raw: Int) | `You got {yours} of {pairs} pairs the right way round. The site, which sorts by upvotes minus downvotes, got {raw}, and kept Ah Fei on top all day.`
+  next                                    | `Watch how it happened`
 }
 
 Say is translated
@@ -28,7 +29,7 @@ const most_votes = story.final_tallies.map(tally => tally.votes()).max() else 1
 var ranked = story.final_tallies
 pub var is_revealed = false
 
-pub view Guess() {
+pub view Guess(on.next) {
   <section id="guess" class="stack">
     <Heading
       number={1}
@@ -42,6 +43,9 @@ pub view Guess() {
           for tally in @ranked { <Uncovered tally={tally}/> }
         </ol>
         <Marks/>
+        <button class="primary" on.click={on.next()}>
+          {say(:next)}<Icon name={icons.arrow_down}/>
+        </button>
       } else {
         <Ballot/>
         <button class="primary" on.click={@is_revealed = true}>

@@ -14,3 +14,11 @@ test "the trial wins the story's day" {
   expect contest.runs.map(run => run.shown) == [112, 521, 638]
   expect contest.winners() == [:trial]
 }
+
+test "the narration's other remarks are true" {
+  day = visits()
+  expect day[40].position(1) == 1
+  expect day[600..].all(visit => visit.position(3) == 2)
+  gaps = [day[120], day[299]].map(visit => visit.tallies[0].score() - visit.tallies[2].score())
+  expect gaps[1] > gaps[0]
+}

@@ -1,0 +1,52 @@
+import test_tabs { css, open_tab, wait }
+import ./helpers { open_revealed }
+
+with test_tabs
+
+test "the day can't be watched before the reader has ranked" {
+  expect not open_tab("/").is_visible("Next visitor")
+  expect open_revealed().is_visible("Next visitor")
+}
+
+test "the day plays to midnight, ends with the ballot's votes, and can be played again" {
+  tab = open_revealed()
+  tab.set_frame_rate(4)
+  tab.click("Watch how it happened")
+  wait(1m)
+  expect tab.texts(css(".clock > *")) == ["23:59", "Visitor 960 of 960"]
+  expect tab.texts(css("#watch .up")) == tab.texts(css("#guess .up"))
+  expect tab.texts(css("#watch .score")) == ["+160", "+6", "+84", "+51", "+2"]
+  expect tab.texts(css("#watch .place")) == ["1", "4", "2", "3", "5"]
+  expect tab.texts(css(".seat.best .readers")) == ["112 readers"]
+  expect tab.has_text(css(".narration"), "960 people read the first answer, and only 112 read")
+  expect tab.is_disabled("Next visitor")
+  tab.click("Play again")
+  expect tab.texts(css(".clock b")) == ["08:00"] and tab.is_visible("Pause")
+}
+
+test "an answer waits until its minute" {
+  tab = open_revealed()
+  tab.type("Time of day", "299")
+  expect tab.texts(css(".waiting")) == ["Auntie Ding answers at 13:00", "Ermao answers at 18:00"]
+  tab.click("Next visitor")
+  expect tab.texts(css(".waiting")) == ["Ermao answers at 18:00"]
+  expect tab.has_text(css(".narration"), "The best answer arrives")
+}
+
+test "pausing, stepping and scrubbing each stop the clock" {
+  tab = open_revealed()
+  tab.click("Play")
+  wait(2s)
+  expect tab.texts(css(".clock b")) != ["08:00"]
+  control = each("Pause", "Next visitor", "Time of day")
+  if control == "Time of day" { tab.type(control, "500") } else { tab.click(control) }
+  stopped_at = tab.texts(css(".clock b"))
+  wait(2s)
+  expect tab.texts(css(".clock b")) == stopped_at and tab.is_visible("Play")
+}
+
+test "a double click on the reveal doesn't skip past it" {
+  tab = open_tab("/")
+  tab.double_click("Reveal their hidden quality")
+  expect tab.is_visible("Play")
+}
