@@ -8,8 +8,14 @@ small { color: var(--muted-foreground); font-size: 0.8rem }
 .controls .primary { min-width: 8rem }
 .controls input { flex: 1 1 14rem }
 
-.stage { display: grid; grid-template-columns: 18.5rem minmax(0, 1fr) minmax(0, 0.9fr); gap: 1.25rem 0.5rem }
-.seats { position: relative; height: 20rem }
+.stage {
+  --seat-height: 4rem;
+  display: grid;
+  grid-template-columns: 18.5rem minmax(0, 1fr) minmax(0, 0.9fr);
+  gap: 1.25rem 0.5rem;
+}
+
+.seats { position: relative; height: calc(5 * var(--seat-height)) }
 
 .seat {
   position: absolute;
@@ -17,7 +23,7 @@ small { color: var(--muted-foreground); font-size: 0.8rem }
   display: flex;
   align-items: center;
   gap: 0.55rem;
-  height: 3.5rem;
+  height: calc(var(--seat-height) - 0.5rem);
   padding-inline: 0.7rem;
   border: 1px solid var(--border);
   border-radius: var(--radius);
@@ -32,3 +38,17 @@ small { color: var(--muted-foreground); font-size: 0.8rem }
 .place { color: var(--muted-foreground); font-size: 0.85rem }
 .figures { margin-inline-start: auto; text-align: end; font-variant-numeric: tabular-nums }
 .score { font-size: 1.15rem }
+
+@media (max-width: 60rem) {
+  .stage { grid-template-columns: min(18.5rem, 66%) minmax(0, 1fr) }
+  .chart { grid-column: 1 / -1; --seat-height: 2.4rem }
+}
+
+@media (max-width: 36rem) {
+  .narration { gap: 0.5rem; min-height: 5.5rem }
+  .clock { width: 7rem }
+  .seat { gap: 0.35rem; padding-inline: 0.4rem; font-size: 0.85rem; --badge-size: 1.4rem }
+  .seat small { font-size: 0.72rem }
+  .place { display: none }
+  .stage > :global(figure) > :global(figcaption) { height: 2.6rem; line-height: 1.25 }
+}

@@ -7,7 +7,9 @@ import ../parts/format
 import ../rules/day { Visit }
 import ../rules/story
 import ../rules/tally { Tally, day_length }
+import ./curtain { Curtain }
 import ./playback
+import ./scores { Scores }
 
 table Say                          | text: Literal? {
   title                            | `Position earns votes, and votes earn position`
@@ -44,6 +46,8 @@ pub view Watch() {
       <Controls/>
       <div class="stage">
         <Seats visit={@visits[playback.minute]}/>
+        <Curtain visits={@visits} minute={playback.minute} playhead={playback.playhead}/>
+        <div class="chart"><Scores visits={@visits} minute={playback.minute}/></div>
       </div>
     </div>
   </section>
@@ -110,7 +114,7 @@ view Seat(tally: Tally, position: Int?) {
     class="seat"
     class.waiting={position is none}
     class.best={tally.answer == story.setup.best()}
-    style.translate="0 {(position else tally.answer) * 4}rem"
+    style.translate="0 calc({position else tally.answer} * var(--seat-height))"
   >
     if position is some(at) {
       <span class="place">"{at + 1}"</span>

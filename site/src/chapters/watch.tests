@@ -1,4 +1,5 @@
 import test_tabs { css, open_tab, wait }
+import ../rules/story
 import ./helpers { open_revealed }
 
 with test_tabs
@@ -49,4 +50,29 @@ test "a double click on the reveal doesn't skip past it" {
   tab = open_tab("/")
   tab.double_click("Reveal their hidden quality")
   expect tab.is_visible("Play")
+}
+
+test "the beads of the first visitors add up to the votes on the page" {
+  tab = open_revealed()
+  tab.type("Time of day", "19")
+  expect tab.count(css(".thread")) == 20 and tab.count(css(".thread .bead")) == 20
+  expect tab.texts(css(".seat .up")) == ["{tab.count(css(".thread .upvoted"))}"]
+  expect tab.texts(css(".seat .down")) == ["{tab.count(css(".thread .downvoted"))}"]
+}
+
+test "each thread hangs as far as its visitor read, with the newest first" {
+  tab = open_revealed()
+  tab.type("Time of day", "959")
+  latest = story.setup.visitors()[932..].reversed()
+  for at, visitor in latest {
+    expect tab.count(css(".thread:nth-child({at + 1}) .bead")) == visitor.depth
+  }
+
+  expect tab.count(css(".thread .author-3")) == latest.count(visitor => visitor.depth >= 3)
+}
+
+test "a score's line runs from the answer's arrival to its score at midnight" {
+  tab = open_revealed()
+  points = tab.attribute(css("polyline.author-3"), "points") else ""
+  expect points.starts_with("300,") and points.ends_with(" 959,-51")
 }
