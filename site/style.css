@@ -38,3 +38,11 @@ figcaption { margin: 0; min-height: 1.75rem; color: var(--muted-foreground); fon
 @media (prefers-reduced-motion: reduce) {
   *, ::before, ::after { animation: none !important; transition: none !important }
 }
+
+/* The rows of chapter 3 share these columns, so that their middles share one axis of time. */
+.lane { display: grid; grid-template-columns: 15.5rem minmax(0, 1fr) 8.5rem; align-items: center; gap: 0 2.25rem }
+
+@media (max-width: 52rem) {
+  .lane { grid-template-columns: minmax(0, 1fr) auto; column-gap: 1rem }
+  .lane > :nth-child(2) { grid-area: 2 / 1 / 3 / 3; margin-inline: 1rem }
+}

@@ -1,6 +1,7 @@
 import messages
 import ./chapters/guess { Guess }
 import ./chapters/playback
+import ./chapters/replay { Replay }
 import ./chapters/watch { Watch }
 import ./parts/steamers { Steamers }
 
@@ -24,6 +25,7 @@ view Page() at "/" {
     </div>
     if guess.is_revealed {
       <Watch/>
+      <Replay/>
     }
   </main>
 }

@@ -1,4 +1,4 @@
-import test_tabs { BrowserTab, open_tab }
+import test_tabs { BrowserTab, css, open_tab }
 
 // Opens the page, and gets past its first chapter.
 pub fn open_revealed(address: Str = "/") -> BrowserTab {
@@ -6,3 +6,8 @@ pub fn open_revealed(address: Str = "/") -> BrowserTab {
   tab.click("Reveal their hidden quality")
   tab
 }
+
+// How many visitors each method is said to have shown the best answer to.
+pub fn counts(tab: BrowserTab) -> List<Text> { tab.texts(css(".count b")) }
+
+pub fn verdict(tab: BrowserTab) -> Text { tab.texts(css(".verdict h3, .verdict p")).join(" ") }

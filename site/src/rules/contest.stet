@@ -25,6 +25,9 @@ pub fn Setup.best(self) -> AnswerId {
   best
 }
 
+// How many visitors come once the best answer has been posted.
+pub fn Setup.audience(self) -> Int { day_length - @answers[@best()].posted }
+
 // One method's day. `shown` is how many of its visitors read as far as the best answer.
 pub data Run { key method: Method, visits: List<Visit>, shown: Int }
 

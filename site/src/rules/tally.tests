@@ -21,3 +21,8 @@ test "cautious approval is never above the plain rate" (up: u8, down: u8) {
   tally = voted(up, down)
   expect tally.cautious_approval() * tally.votes() <= tally.up * 1_000_000
 }
+
+test "the examples that the page gives of cautious approval" {
+  expect [voted(2, 0), voted(55, 4)].map(tally => (tally.cautious_approval() + 5000) / 10_000)
+    == [34, 84]
+}

@@ -1,0 +1,53 @@
+// Chapter 3: the same visitors under each method, with arrival times to drag.
+import icons { Icon }
+import messages
+import ../lab/arrivals { Arrivals }
+import ../lab/state
+import ../lab/verdict { Verdict }
+import ../parts/axis { Axis }
+import ../parts/chapter { Heading }
+import ../parts/methods
+import ../rules/contest { Run }
+
+table Say            | text: Literal? {
+  title              | `Replay the same visitors, three ways`
+  lead               | `Drag Auntie Ding’s arrival, or anyone’s. No method is told which answer is best.`
+  winner             | `Winner`
+  out_of(count: Int) | `of {count}`
+  reached            | `reached the best answer`
+}
+
+Say is translated
+
+pub view Replay() {
+  <section id="replay" class="stack">
+    <Heading number={3} title={say(:title)} lead={say(:lead)}/>
+    <div class="panel">
+      <Arrivals/>
+      <div class="lane"><span></span><div><Axis/></div></div>
+      for run in state.outcome.runs { <MethodLane run={run}/> }
+      <Verdict outcome={state.outcome}/>
+    </div>
+  </section>
+}
+
+view MethodLane(run: Run) {
+  live has_won = run.shown > 0 and state.outcome.winners().has(run.method)
+  live audience = state.setup.audience()
+
+  <div class="lane method {run.method.name}" class.won={@has_won}>
+    <div>
+      <h3>
+        {methods.name(run.method)}
+        if @has_won { <Icon name={icons.crown} aria-label={say(:winner)}/> }
+      </h3>
+      <p>{methods.rule(run.method, state.setup.trial_length)}</p>
+    </div>
+    <div></div>
+    <div class="count">
+      <span><b>"{run.shown}"</b>" {say(:out_of(@audience))}"</span>
+      <meter max={max(@audience, 1)} value={run.shown} aria-hidden="true"></meter>
+      <small>{say(:reached)}</small>
+    </div>
+  </div>
+}

@@ -1,0 +1,13 @@
+.verdict {
+  display: flex;
+  align-items: center;
+  gap: 1rem;
+  padding: 0.75rem 1.1rem;
+  border-radius: var(--radius);
+  background: light-dark(#2a2019, #120f0d);
+  color: #fff7e6;
+}
+
+.verdict :global(svg) { flex: none; width: 1.9rem; height: 1.9rem; color: #f2bc3a }
+h3 { color: inherit; font-size: clamp(1.1rem, 2.4vw, 1.45rem); line-height: 1.25 }
+p { color: #dccdb4; font-size: 0.95rem }

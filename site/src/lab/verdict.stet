@@ -1,0 +1,45 @@
+// Says which method showed the best answer most often.
+import icons { Icon }
+import locale
+import messages
+import ../parts/methods
+import ../rules/contest { Contest }
+
+table Say                                   | text: Literal? {
+  verdict                                   | `The verdict`
+  wins(method: Text)                        | `{method} showed the best answer most often.`
+  tie(methods: Text)                        | `It’s a tie between {methods}.`
+  all_tie                                   | `All three methods tie.`
+  nobody                                    | `No method showed anyone the best answer.`
+  margin(count: Int, lead: Int, next: Text) | `{count, plural, one {# visitor} other {# visitors}} reached it, {lead} more than with {next}.`
+  no_margin(count: Int)                     | `{count, plural, =0 {Try posting it earlier.} one {# visitor reached it with each.} other {# visitors reached it with each.}}`
+}
+
+Say is translated
+
+pub view Verdict(outcome: Contest) {
+  <div class="verdict" role="status">
+    <Icon name={icons.gavel} aria-label={say(:verdict)}/>
+    <div>
+      <h3>{headline(outcome)}</h3>
+      <p>{detail(outcome)}</p>
+    </div>
+  </div>
+}
+
+fn headline(outcome: Contest) -> Text {
+  if outcome.runs.all(run => run.shown == 0) { return say(:nobody) }
+  names = outcome.winners().map(methods.name)
+  say(match names.size {
+    1 => :wins(names[0])
+    2 => :tie(locale.list(names))
+    else => :all_tie
+  })
+}
+
+fn detail(outcome: Contest) -> Text {
+  most = outcome.run(outcome.winners()[0]).shown
+  losers = outcome.runs.map(run => (run.method, run.shown)).filter(((_, shown)) => shown < most)
+  (runner_up, count) = losers.max_by(((_, shown)) => shown) else return say(:no_margin(most))
+  say(:margin(most, most - count, methods.name(runner_up)))
+}
