@@ -2,6 +2,7 @@
 import icons { Icon }
 import messages
 import ../lab/arrivals { Arrivals }
+import ../lab/positions { Legend, Positions }
 import ../lab/state
 import ../lab/verdict { Verdict }
 import ../parts/axis { Axis }
@@ -26,6 +27,7 @@ pub view Replay() {
       <Arrivals/>
       <div class="lane"><span></span><div><Axis/></div></div>
       for run in state.outcome.runs { <MethodLane run={run}/> }
+      <Legend/>
       <Verdict outcome={state.outcome}/>
     </div>
   </section>
@@ -43,7 +45,7 @@ view MethodLane(run: Run) {
       </h3>
       <p>{methods.rule(run.method, state.setup.trial_length)}</p>
     </div>
-    <div></div>
+    <Positions visits={run.visits} best={state.setup.best()}/>
     <div class="count">
       <span><b>"{run.shown}"</b>" {say(:out_of(@audience))}"</span>
       <meter max={max(@audience, 1)} value={run.shown} aria-hidden="true"></meter>

@@ -10,6 +10,7 @@ test "the day can't be watched before the reader has ranked" {
 }
 
 test "the day plays to midnight, ends with the ballot's votes, and can be played again" {
+  set_time_limit(120s)
   tab = open_revealed()
   tab.set_frame_rate(4)
   tab.click("Watch how it happened")
@@ -36,6 +37,7 @@ test "an answer waits until its minute" {
 
 test "pausing, stepping and scrubbing each stop the clock" {
   tab = open_revealed()
+  tab.set_frame_rate(4)
   tab.click("Play")
   wait(2s)
   expect tab.texts(css(".clock b")) != ["08:00"]

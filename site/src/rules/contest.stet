@@ -65,5 +65,5 @@ pub fn Contest.winners(self) -> List<Method> {
     result.has(run.method) == (every other in @runs { run.shown >= other.shown })
   }
 
-  @runs.filter(run => @runs.all(other => other.shown <= run.shown)).map(run => run.method)
+  Method.all.filter(method => @runs.all(other => other.shown <= @run(method).shown))
 }

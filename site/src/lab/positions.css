@@ -1,0 +1,22 @@
+.positions { position: relative; display: grid; gap: 0.25rem; --badge-size: 1.05rem }
+svg { width: 100% }
+
+/* The shading fades down the page, as the visitors do. */
+.lines {
+  height: calc(5 * var(--badge-size));
+  background: linear-gradient(color-mix(in srgb, var(--border) 70%, transparent) 20%, transparent 80%);
+}
+
+.lines path { fill: none; stroke: var(--color); stroke-width: 1.75; stroke-linejoin: round; vector-effect: non-scaling-stroke }
+.lines .best { stroke-width: 5 }
+
+.finish { position: absolute; top: 0; left: 100%; display: grid }
+
+.ticks { height: 0.8rem; background: var(--background); fill: #f2bc3a }
+.ticks rect { fill: light-dark(#3a2f27, #4a4038) }
+
+.legend { display: flex; flex-wrap: wrap; justify-content: center; gap: 0 1.5rem; padding-bottom: 0.6rem; color: var(--muted-foreground); font-size: 0.8rem }
+.legend span { display: flex; align-items: center; gap: 0.4rem }
+.legend i { width: 1.5rem }
+.line-sample { height: 4px; background: var(--gold) }
+.tick-sample { height: 0.7rem; background: repeating-linear-gradient(90deg, #3a2f27 0 3px, #f2bc3a 0 7px) }

@@ -1,0 +1,37 @@
+import test_tabs { css }
+import ../chapters/helpers { counts, open_revealed }
+import ../rules/crowd { Visitor }
+import ../rules/tally { Tally }
+
+// A visit by someone who reads only the top answer.
+fn glance(order: [AnswerId]) -> Visit {
+  Visit {
+    visitor: Visitor { depth: 1, standards: [none; answer_count] },
+    page: order.map(answer => Tally { answer, posted: 0 }),
+    tallies: [],
+  }
+}
+
+test "a line starts when its answer is posted, and steps when it moves" {
+  visits = [glance([0]), glance([0, 1]), glance([0, 1]), glance([1, 0])]
+  expect line(visits, 0) == "M0 0H3V1H4"
+  expect line(visits, 1) == "M1 1H3V0H4"
+  expect line(visits, 2) == ""
+  expect ticks(visits, 1) == "M3 0h1v1h-1z"
+}
+
+test "each method's drawing is of its own day" with test_tabs {
+  tab = open_revealed()
+
+  // Little Bao's score is below zero at 13:00, so she starts above him.
+  expect tab.attribute(css(".raw path.best"), "d") == "M300 2H960"
+  expect (tab.attribute(css(".cautious path.best"), "d") else "").ends_with("V0H960")
+
+  // She is on top from the start, except during the thirty minutes of Ermao's trial.
+  expect tab.attribute(css(".trial path.best"), "d") == "M300 0H600V1H630V0H960"
+  expect tab.texts(css(".raw .finish > *")) == ["A", "C", "D", "B", "E"]
+  for at, method in ["raw", "cautious", "trial"] {
+    marks = tab.attribute(css(".{method} .ticks path"), "d") else ""
+    expect "{marks.bytes.count(letter => letter == 'M')}" == counts(tab)[at]
+  }
+}
