@@ -2,7 +2,9 @@
 import icons { Icon }
 import messages
 import ../lab/arrivals { Arrivals }
+import ../lab/experiments { Experiments }
 import ../lab/positions { Legend, Positions }
+import ../lab/settings { Settings }
 import ../lab/state
 import ../lab/verdict { Verdict }
 import ../parts/axis { Axis }
@@ -23,12 +25,14 @@ Say is translated
 pub view Replay() {
   <section id="replay" class="stack">
     <Heading number={3} title={say(:title)} lead={say(:lead)}/>
+    <Experiments/>
     <div class="panel">
       <Arrivals/>
       <div class="lane"><span></span><div><Axis/></div></div>
       for run in state.outcome.runs { <MethodLane run={run}/> }
       <Legend/>
       <Verdict outcome={state.outcome}/>
+      <Settings/>
     </div>
   </section>
 }

@@ -4,11 +4,15 @@ import ./day { Answers, Visit }
 import ./ranking { Method, Ranking, TrialLength }
 import ./tally { AnswerId, answer_count, day_length }
 
-pub type Seed = Int where 1 <= it <= 9999
+const last_seed = 9999
+
+pub type Seed = Int where 1 <= it <= last_seed
 
 pub data Setup { answers: Answers, seed: Seed, patience: Patience, trial_length: TrialLength }
 
 pub fn Setup.visitors(self) -> List<Visitor> { crowd.gather(@seed, @patience) }
+
+pub fn Setup.with_next_crowd(self) -> Setup { Setup { ..self, seed: @seed % last_seed + 1 } }
 
 pub fn Setup.ranking(self, method: Method) -> Ranking {
   Ranking { method, trial_length: @trial_length }

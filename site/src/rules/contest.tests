@@ -31,3 +31,5 @@ test "a visitor who reaches an answer under two methods treats it alike" {
     }
   }
 }
+
+expect Setup { ..story.setup, seed: 9999 }.with_next_crowd().seed == 1

@@ -1,0 +1,49 @@
+// The settings other than the arrival times.
+import icons { Icon }
+import messages
+import ../rules/contest { Setup }
+import ./state
+
+table Say             | text: Literal? {
+  patience            | `Readers who go on to the next answer`
+  trial_length        | `Readers in a newcomer’s trial`
+  another_crowd       | `Bring in another crowd`
+  crowd(number: Text) | `Crowd no. {number}`
+}
+
+Say is translated
+
+pub view Settings() {
+  <div class="settings">
+    <label>
+      <span>{say(:patience)}<b>"{state.setup.patience}%"</b></span>
+      <input
+        type="range"
+        min="0"
+        max="100"
+        step="5"
+        aria-label={say(:patience)}
+        value={state.setup.patience}
+        on.input={state.load(Setup { ..state.setup, patience: value })}
+      />
+    </label>
+    <label>
+      <span>{say(:trial_length)}<b>"{state.setup.trial_length}"</b></span>
+      <input
+        type="range"
+        min="0"
+        max="200"
+        step="5"
+        aria-label={say(:trial_length)}
+        value={state.setup.trial_length}
+        on.input={state.load(Setup { ..state.setup, trial_length: value })}
+      />
+    </label>
+    <div class="row">
+      <button on.click={state.load(state.setup.with_next_crowd())}>
+        <Icon name={icons.dices}/>{say(:another_crowd)}
+      </button>
+      <small class="muted">{say(:crowd("{state.setup.seed}"))}</small>
+    </div>
+  </div>
+}
