@@ -7,6 +7,7 @@ import ../lab/positions { Legend, Positions }
 import ../lab/settings { Settings }
 import ../lab/state
 import ../lab/verdict { Verdict }
+import ../lab/visitor { OneVisitor }
 import ../parts/axis { Axis }
 import ../parts/chapter { Heading }
 import ../parts/methods
@@ -34,6 +35,7 @@ pub view Replay() {
       <Verdict outcome={state.outcome}/>
       <Settings/>
     </div>
+    <OneVisitor/>
   </section>
 }
 
