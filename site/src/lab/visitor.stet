@@ -23,8 +23,9 @@ table Say                                       | text: Literal? {
 Say is translated
 
 pub view OneVisitor() {
-  // In the story, this visitor comes during the best answer's trial.
-  var minute = 310
+  // In the story, this visitor comes during the best answer's trial, and votes on all that they
+  // read.
+  var minute = 309
   live depth = state.outcome.runs[0].visits[@minute].visitor.depth
 
   <div id="visitor" class="panel stack">

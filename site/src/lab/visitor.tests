@@ -8,7 +8,7 @@ test "a visitor who reads one answer finds the best only where it's on trial" {
   tab.click("Nobody scrolls")
   expect tab.has_text(
     css("#visitor header"),
-    "Visitor 311 comes at 13:10, with the patience for 1 answer.",
+    "Visitor 310 comes at 13:09, with the patience for 1 answer.",
   )
   expect tab.texts(css(".page-trial li:not(.missed) b")) == ["Auntie Ding"]
   expect tab.texts(css("#visitor .best .reason")) == ["0", "0%", "on trial"]
