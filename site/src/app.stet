@@ -1,5 +1,6 @@
 import messages
 import ./chapters/guess { Guess }
+import ./chapters/luck { Luck }
 import ./chapters/playback
 import ./chapters/replay { Replay }
 import ./chapters/watch { Watch }
@@ -26,6 +27,7 @@ view Page() at "/" {
     if guess.is_revealed {
       <Watch/>
       <Replay/>
+      <Luck/>
     }
   </main>
 }

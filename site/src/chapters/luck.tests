@@ -1,0 +1,31 @@
+import test_tabs { css, wait }
+import ./helpers { open_revealed }
+
+with test_tabs
+
+test "when nobody scrolls, a trial in the last half hour wins with every crowd" {
+  set_time_limit(120s)
+  tab = open_revealed()
+  tab.click("Nobody scrolls")
+  tab.type("When Auntie Ding answers", "930")
+  tab.click("Try 100 other crowds")
+  wait(3s)
+  expect tab.is_visible("100 of 100 crowds tried") and tab.is_disabled("Try 100 other crowds")
+  expect tab.texts(css("#luck td h3")) == ["Raw score", "Cautious approval", "Newcomer’s trial"]
+  expect tab.texts(css("#luck td b")) == ["0", "0", "0", "0", "0", "0", "30", "100", "0"]
+  expect tab.count(css(".dots i")) == 300
+
+  // Thirty visitors are 3.125% of the day's.
+  expect tab.count(css(".dots i[style*='3.125%']")) == 100
+}
+
+test "changing the day stops a run and clears its results" {
+  tab = open_revealed()
+  tab.click("Try 100 other crowds")
+  wait(100ms)
+  expect tab.count(css(".dots i")) > 0
+  tab.type("When Ermao answers", "0")
+  wait(100ms)
+  expect tab.count(css(".dots i")) == 0 and tab.texts(css("#luck td b")).all(cell => cell == "–")
+  expect tab.is_enabled("Try 100 other crowds")
+}

@@ -1,0 +1,23 @@
+import ./story
+
+fn series_of(setup: Setup, size: Int) -> Series {
+  var series = Series(setup)
+  for _ in 0..size { series.add_crowd() }
+  series
+}
+
+expect Series(story.setup).average(:raw) is none
+
+test "a series has the crowds that follow the setup's own" {
+  series = series_of(story.setup, 2)
+  first = Contest(Setup { ..story.setup, seed: 280 }).run(:cautious).shown
+  second = Contest(Setup { ..story.setup, seed: 281 }).run(:cautious).shown
+  expect series.counts(:cautious) == [first, second]
+  expect series.average(:cautious) == (F64(first + second) / 2.0).round().to_int()
+}
+
+test "a shared first place is a tie and not a win" {
+  series = series_of(Setup { ..story.setup, trial_length: 0 }, 3)
+  expect Method.all.map(method => series.wins(method)) == [0, 0, 0]
+  expect Method.all.map(method => series.ties(method)) == [0, 3, 3]
+}
