@@ -1,4 +1,5 @@
 import messages
+import ./chapters/closing { Closing }
 import ./chapters/guess { Guess }
 import ./chapters/luck { Luck }
 import ./chapters/playback
@@ -28,6 +29,7 @@ view Page() at "/" {
       <Watch/>
       <Replay/>
       <Luck/>
+      <Closing/>
     }
   </main>
 }
