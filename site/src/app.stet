@@ -5,6 +5,7 @@ import ./chapters/luck { Luck }
 import ./chapters/playback
 import ./chapters/replay { Replay }
 import ./chapters/watch { Watch }
+import ./parts/language { LanguageLink }
 import ./parts/steamers { Steamers }
 
 table Say | text: Literal? {
@@ -19,6 +20,7 @@ view Page() at "/" {
   <main>
     <div class="opening">
       <header>
+        <LanguageLink/>
         <h1>{say(:title)}</h1>
         <p>{say(:lead)}</p>
         <Steamers/>

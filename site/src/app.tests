@@ -1,0 +1,32 @@
+import test_tabs { css, open_tab, wait }
+import ./chapters/helpers { counts, open_revealed, verdict }
+
+with test_tabs
+
+test "changing the language keeps the reader's place and her day" {
+  tab = open_revealed()
+  tab.click("Nobody scrolls")
+  tab.click("中文")
+  wait(1s)
+  expect tab.texts(css("h1")) == ["先答者胜"] and counts(tab) == ["0", "0", "630"]
+  expect verdict(tab).starts_with("“新回答试用”让最多的人读到了最佳回答。")
+  expect tab.address().contains("lang=zh") and tab.address().contains("day=279-0-30-")
+  tab.click("English")
+  wait(1s)
+  expect tab.texts(css("h1")) == ["The First Answer Wins"] and counts(tab) == ["0", "0", "630"]
+}
+
+test "the page fits a phone and a tablet" {
+  tab = open_tab("/")
+  tab.resize(each(340, 390, 860), 800)
+  expect not tab.overflows_horizontally(css("html"))
+  tab.click("Reveal their hidden quality")
+  expect not tab.overflows_horizontally(css("html"))
+}
+
+test "random clicks and keys break nothing" {
+  set_time_limit(120s)
+  tab = open_revealed()
+  tab.set_frame_rate(2)
+  tab.run_random_steps(40)
+}
