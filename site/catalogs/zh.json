@@ -68,7 +68,7 @@
   "site/src/chapters/luck.Say.ties: Tied first": "并列第一",
   "site/src/chapters/luck.Say.title: Was it just luck?": "会不会只是运气？",
   "site/src/chapters/luck.Say.wins: Won": "获胜",
-  "site/src/chapters/replay.Say.lead: Drag Auntie Ding’s arrival, or anyone’s. No method is told which answer is best.": "拖动丁阿姨或其他人的发布时间。没有哪种方法知道哪个回答最好。",
+  "site/src/chapters/replay.Say.lead: Drag Auntie Ding’s arrival, or anyone’s. No method is told that her answer is the best. Of the visitors who come after she posts it, how many get to read it?": "拖动丁阿姨或其他人的发布时间。没有哪种方法知道她的回答最好。在她发布之后到来的访客里，有多少人能读到它？",
   "site/src/chapters/replay.Say.out_of: of {count}": "/ {count}",
   "site/src/chapters/replay.Say.reached: reached the best answer": "人读到了最佳回答",
   "site/src/chapters/replay.Say.title: Replay the same visitors, three ways": "同一批访客，三种排法",
@@ -142,7 +142,7 @@
   "site/src/parts/methods.Say.raw: Raw score": "净得分",
   "site/src/parts/methods.Say.raw_rule: Upvotes minus downvotes. The biggest pile goes on top.": "赞同数减反对数，谁多谁在上。",
   "site/src/parts/methods.Say.trial: Newcomer’s trial": "新回答试用",
-  "site/src/parts/methods.Say.trial_rule: A new answer goes on top until {readers, plural, one {# person has} other {# people have}} read it. Then cautious approval takes over.": "新回答先置顶，直到有 {readers, plural, other {# 人}}读过，之后按保守赞同率排序。",
+  "site/src/parts/methods.Say.trial_rule: New answers queue at the top until {readers, plural, one {# person has} other {# people have}} read them. Then cautious approval takes over.": "新回答按先后排队置顶，直到有 {readers, plural, other {# 人}}读过，之后按保守赞同率排序。",
   "text: (what you haven't saved will be lost)": "（未保存的内容将会丢失）",
   "text: A change wasn't kept, because its item has been closed, replaced or removed.": "有一项更改未能保留，因为对应内容已被关闭、替换或删除。",
   "text: Dismiss": "关闭",

@@ -1,3 +1,4 @@
+.panel { --background: var(--card) }
 h3 { font-size: 1.1rem }
 b { font-size: 1.2rem }
 

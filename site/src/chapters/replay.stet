@@ -15,7 +15,7 @@ import ../rules/contest { Run }
 
 table Say            | text: Literal? {
   title              | `Replay the same visitors, three ways`
-  lead               | `Drag Auntie Ding’s arrival, or anyone’s. No method is told which answer is best.`
+  lead               | `Drag Auntie Ding’s arrival, or anyone’s. No method is told that her answer is the best. Of the visitors who come after she posts it, how many get to read it?`
   winner             | `Winner`
   out_of(count: Int) | `of {count}`
   reached            | `reached the best answer`

@@ -1,4 +1,4 @@
-import test_tabs { css }
+import test_tabs { css, open_blank_tab }
 import ./helpers { counts, open_revealed, verdict }
 
 with test_tabs
@@ -48,4 +48,22 @@ test "experiments leave the story's own day alone" {
   tab.type("When Auntie Ding answers", "0")
   tab.type("Time of day", "959")
   expect tab.texts(css(".seat.best .readers")) == ["112 readers"]
+}
+
+test "on a phone, a finger can drag an arrival while the verdict is in view" {
+  tab = open_blank_tab()
+  tab.add_touch_screen()
+  tab.resize(390, 700)
+  tab.visit("/")
+  tab.tap("Reveal their hidden quality")
+  tab.focus("When Auntie Ding answers")
+  track = css(".arrival.best .track")
+  width = tab.bounding_box(track).width
+  tab.finger_down(track, width * 300.0 / 960.0, 14.0)
+  tab.finger_move(track, width * 0.5, 14.0)
+  tab.finger_move(track, width * 0.75, 14.0)
+  tab.finger_up()
+  expect tab.texts(css(".best .time")) == ["20:00"]
+  box = tab.bounding_box(css(".verdict"))
+  expect box.y + box.height <= 700.0 and not box.overlaps(tab.bounding_box(track))
 }

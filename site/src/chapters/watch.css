@@ -1,6 +1,7 @@
 .narration { display: flex; align-items: center; gap: 1.25rem }
 .narration p { font: italic clamp(1rem, 2vw, 1.35rem) / 1.3 var(--font-heading) }
 .clock { display: grid; flex: none; width: 8rem; font-variant-numeric: tabular-nums }
+.narration p:lang(zh) { font-style: normal }
 .clock b { font-size: 2.3rem; line-height: 1.1 }
 small { color: var(--muted-foreground); font-size: 0.8rem }
 

@@ -33,3 +33,7 @@ input::-moz-range-thumb { width: 2rem; height: 1.75rem; border: 0 }
 .knob :global(svg) { flex: none; stroke-width: 3; background: var(--card) }
 .best .knob :global(svg) { background: var(--gold-wash) }
 input:is(:hover, :focus-visible) + .lifetime :global(.initial) { outline: 2px solid var(--foreground); outline-offset: 1px }
+
+@media (max-width: 52rem) {
+  .arrival { padding-block: 0.2rem }
+}

@@ -17,7 +17,7 @@ test "cautious approval wins when the best answer has to queue behind four long 
   tab = open_revealed()
   tab.click("A queue for long trials")
   expect verdict(tab).starts_with("Cautious approval showed the best answer most often.")
-  expect tab.has_text(css(".trial p"), "until 200 people have read it")
+  expect tab.has_text(css(".trial p"), "until 200 people have read them")
 }
 
 test "when nobody scrolls, the trial loses just Ermao's thirty readers" {

@@ -8,7 +8,7 @@ table Say                  | text: Literal? {
   trial                    | `Newcomer’s trial`
   raw_rule                 | `Upvotes minus downvotes. The biggest pile goes on top.`
   cautious_rule            | `The share of votes that are up, marked down while they’re few: 2 of 2 counts as 34%, and 55 of 59 as 84%.`
-  trial_rule(readers: Int) | `A new answer goes on top until {readers, plural, one {# person has} other {# people have}} read it. Then cautious approval takes over.`
+  trial_rule(readers: Int) | `New answers queue at the top until {readers, plural, one {# person has} other {# people have}} read them. Then cautious approval takes over.`
 }
 
 Say is translated
