@@ -23,7 +23,6 @@
 h1, h2, h3 { font-family: var(--font-heading); text-wrap: balance }
 h3 { font-size: 1.35rem }
 h1, h2, h3, p, ol, ul, figure { margin: 0 }
-html { scroll-padding-bottom: 7rem }
 section { scroll-margin-top: 1.25rem }
 figcaption { margin: 0; min-height: 1.75rem; color: var(--muted-foreground); font-size: 0.85rem; font-weight: 600 }
 

@@ -30,9 +30,11 @@ pub view Replay() {
     <div class="panel">
       <Arrivals/>
       <div class="lane"><span></span><div><Axis/></div></div>
-      for run in state.outcome.runs { <MethodLane run={run}/> }
-      <Legend/>
-      <Verdict outcome={state.outcome}/>
+      <div>
+        for run in state.outcome.runs { <MethodLane run={run}/> }
+        <Legend/>
+        <Verdict outcome={state.outcome}/>
+      </div>
       <Settings/>
     </div>
     <OneVisitor/>

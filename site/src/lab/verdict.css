@@ -1,7 +1,4 @@
-/* It sticks, so that a small screen still shows it while an arrival is dragged. */
 .verdict {
-  position: sticky;
-  bottom: 0.5rem;
   display: flex;
   align-items: center;
   gap: 1rem;
@@ -14,6 +11,11 @@
 .verdict :global(svg) { flex: none; width: 1.9rem; height: 1.9rem; color: #f2bc3a }
 h3 { color: inherit; font-size: clamp(1.1rem, 2.4vw, 1.45rem); line-height: 1.25 }
 p { color: #dccdb4; font-size: 0.95rem }
+
+/* A small screen has to show the verdict while an arrival is dragged. */
+@media (max-width: 52rem) {
+  .verdict { position: sticky; bottom: 0.5rem }
+}
 
 @media (max-width: 36rem) {
   .verdict { gap: 0.6rem; padding: 0.5rem 0.7rem }
