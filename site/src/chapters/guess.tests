@@ -40,3 +40,10 @@ test "a ranking made with the keys is the one that's marked, and is then final" 
   expect tab.has_text(css(".marks"), "You found the best answer. You got 8 of 10 pairs")
   expect not tab.is_visible("Move Auntie Ding")
 }
+
+test "the ballot's bars are as long as their votes" {
+  tab = open_tab("/")
+  vote_width = tab.bounding_boxes(css(".pile"))[0].width / 484.0
+  votes = tab.bounding_boxes(css(".pile i")).map(bar => (bar.width / vote_width).to_fixed(0))
+  expect votes[..9] == ["322", "162", "27", "21", "122", "38", "55", "4", "2"]
+}

@@ -78,3 +78,13 @@ test "a score's line runs from the answer's arrival to its score at midnight" {
   points = tab.attribute(css("polyline.author-3"), "points") else ""
   expect points.starts_with("300,") and points.ends_with(" 959,-51")
 }
+
+test "at midnight, the cards and the chart's badges stand in order of score" {
+  tab = open_revealed()
+  tab.set_reduced_motion(true)
+  tab.type("Time of day", "959")
+  cards = tab.bounding_boxes(css(".seat"))
+  expect cards[0].y < cards[2].y < cards[3].y < cards[1].y < cards[4].y
+  badges = [0, 2, 3, 1, 4].map(answer => tab.bounding_box(css(".head .author-{answer}")).y)
+  expect badges[0] < badges[1] < badges[2] < badges[3] < badges[4]
+}

@@ -36,3 +36,18 @@ test "the choice stops at each end of the day, and an empty page says so" {
   expect tab.is_disabled("Earlier visitor")
   expect tab.count(css("p", text: "Nobody has answered yet.")) == 3
 }
+
+test "a page shows the rates that its visitor found, and how they voted" {
+  tab = open_revealed()
+
+  // The votes so far are 108 of 158, 21 of 29, 20 of 43 and none.
+  expect tab.texts(css(".page-cautious .reason")) == ["61%", "54%", "33%", "0%"]
+  expect tab.texts(css(".page-trial .reaction"))
+    == ["voted up", "voted up", "never reached", "never reached"]
+
+  // The one before asks for a quality of 97, and the one after never votes.
+  tab.click("Earlier visitor")
+  expect tab.texts(css(".page-trial .best .reaction")) == ["voted down"]
+  tab.type("Visitor to follow", "310")
+  expect tab.texts(css(".page-trial .best .reaction")) == ["read"]
+}
