@@ -47,3 +47,12 @@ test "the ballot's bars are as long as their votes" {
   votes = tab.bounding_boxes(css(".pile i")).map(bar => (bar.width / vote_width).to_fixed(0))
   expect votes[..9] == ["322", "162", "27", "21", "122", "38", "55", "4", "2"]
 }
+
+test "a move that's given up halfway isn't marked" {
+  tab = open_tab("/")
+  tab.press_in("Move Auntie Ding", "space")
+  tab.press("up")
+  tab.press("escape")
+  tab.click("Reveal their hidden quality")
+  expect tab.has_text(css(".marks"), "You put the best answer 4th.")
+}
