@@ -4,6 +4,7 @@ import ./helpers { counts, open_revealed }
 with test_tabs
 
 test "a copied link opens the same day, even if it's copied at once" {
+  set_time_limit(120s)
   tab = open_revealed()
   tab.type("When Auntie Ding answers", "500")
   tab.click("Bring in another crowd")

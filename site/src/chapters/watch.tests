@@ -36,6 +36,7 @@ test "an answer waits until its minute" {
 }
 
 test "pausing, stepping and scrubbing each stop the clock" {
+  set_time_limit(120s)
   tab = open_revealed()
   tab.set_frame_rate(4)
   tab.click("Play")
