@@ -1,5 +1,5 @@
 import test_tabs { css, wait }
-import ./helpers { open_revealed }
+import ./helpers { open_revealed, verdict }
 
 with test_tabs
 
@@ -17,6 +17,28 @@ test "when nobody scrolls, a trial in the last half hour wins with every crowd" 
 
   // Thirty visitors are 3.125% of the day's.
   expect tab.count(css(".dots i[style*='3.125%']")) == 100
+}
+
+test "if no method shows anyone the best answer, none wins or ties with any crowd" {
+  set_time_limit(120s)
+  is_too_late = each(true, false)
+  tab = open_revealed(if is_too_late { "/" } else { "/?day=279-0-0-0-40-120-300-600" })
+  if is_too_late { tab.type("When Auntie Ding answers", "960") }
+  expect verdict(tab).starts_with("No method showed anyone the best answer.")
+  expect tab.count(css(".won")) == 0
+  tab.click("Try 100 other crowds")
+  wait(3s)
+  expect tab.is_visible("100 of 100 crowds tried")
+  expect tab.texts(css("#luck td b")) == ["0", "0", "0", "0", "0", "0", "0", "0", "0"]
+}
+
+test "when everyone reads everything, the methods tie with every crowd" {
+  set_time_limit(120s)
+  tab = open_revealed()
+  tab.click("Everyone reads everything")
+  tab.click("Try 100 other crowds")
+  wait(3s)
+  expect tab.texts(css("#luck td b")) == ["660", "0", "100", "660", "0", "100", "660", "0", "100"]
 }
 
 test "changing the day stops a run and clears its results" {

@@ -42,7 +42,7 @@ pub view Replay() {
 }
 
 view MethodLane(run: Run) {
-  live has_won = run.shown > 0 and state.outcome.winners().has(run.method)
+  live has_won = state.outcome.winners().has(run.method)
   live audience = state.setup.audience()
 
   <div class="lane method {run.method.name}" class.won={@has_won}>

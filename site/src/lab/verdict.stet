@@ -28,9 +28,9 @@ pub view Verdict(outcome: Contest) {
 }
 
 fn headline(outcome: Contest) -> Text {
-  if outcome.runs.all(run => run.shown == 0) { return say(:nobody) }
   names = outcome.winners().map(methods.name)
   say(match names.size {
+    0 => :nobody
     1 => :wins(names[0])
     2 => :tie(locale.list(names))
     else => :all_tie
@@ -38,7 +38,8 @@ fn headline(outcome: Contest) -> Text {
 }
 
 fn detail(outcome: Contest) -> Text {
-  most = outcome.run(outcome.winners()[0]).shown
+  winner = outcome.winners().first() else return say(:no_margin(0))
+  most = outcome.run(winner).shown
   losers = outcome.runs.map(run => (run.method, run.shown)).filter(((_, shown)) => shown < most)
   (runner_up, count) = losers.max_by(((_, shown)) => shown) else return say(:no_margin(most))
   say(:margin(most, most - count, methods.name(runner_up)))

@@ -62,12 +62,23 @@ fn run_method(method: Method, setup: Setup, visitors: [Visitor]) -> Run {
 
 pub fn Contest.run(self, method: Method) -> read Run { @runs[Int(method)] }
 
-// Returns every method that showed the best answer most often, so there are several in a tie.
+// Returns every method that showed the best answer most often, so there are several in a tie, and
+// none if it was shown to nobody.
 pub fn Contest.winners(self) -> List<Method> {
-  claim not result.is_empty()
   claim every run in @runs {
-    result.has(run.method) == (every other in @runs { run.shown >= other.shown })
+    result.has(run.method) == (run.shown > 0 and every other in @runs { run.shown >= other.shown })
   }
 
-  Method.all.filter(method => @runs.all(other => other.shown <= @run(method).shown))
+  // Nobody is crowned for an answer that went unread, and a verdict is never withheld otherwise.
+  claim result.is_empty() == every run in @runs {
+    every visit in run.visits { not visit.reached(@setup.best()) }
+  }
+
+  // No method is named twice, which would make its win look like a tie.
+  claim every i in 1..result.size { Int(result[i - 1]) < Int(result[i]) }
+
+  Method.all.filter(method => {
+    shown = @run(method).shown
+    shown > 0 and @runs.all(other => other.shown <= shown)
+  })
 }

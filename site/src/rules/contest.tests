@@ -16,6 +16,15 @@ test "a trial of no readers ties with cautious approval" {
   expect Contest(Setup { ..story.setup, trial_length: 0 }).winners() == [:cautious, :trial]
 }
 
+test "no method wins if none showed the best answer, but one reader is enough" {
+  var setup = Setup { ..story.setup, patience: 0 }
+  setup.answers[3].posted = 960
+  expect Contest(setup).winners().is_empty()
+  setup.answers[3].posted = 959
+  expect Contest(setup).runs.map(run => run.shown) == [0, 0, 1]
+  expect Contest(setup).winners() == [:trial]
+}
+
 test "the count in a verdict is the best answer's own count of readers" (setup: Setup) {
   for run in Contest(setup).runs {
     expect run.shown == run.visits[day_length - 1].tallies[setup.best()].readers

@@ -21,3 +21,14 @@ test "a shared first place is a tie and not a win" {
   expect Method.all.map(method => series.wins(method)) == [0, 0, 0]
   expect Method.all.map(method => series.ties(method)) == [0, 3, 3]
 }
+
+test "a crowd in which nobody reached the best answer is neither a win nor a tie" {
+  var too_late = story.setup
+  too_late.answers[3].posted = 960
+  buried = Setup { ..story.setup, patience: 0, trial_length: 0 }
+  series = series_of(each(too_late, buried), 3)
+  for method in Method.all {
+    expect series.counts(method) == [0, 0, 0]
+    expect series.wins(method) == 0 and series.ties(method) == 0
+  }
+}
