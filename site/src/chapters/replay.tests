@@ -21,6 +21,17 @@ test "with ten minutes left, a trial shows the best answer to all ten visitors" 
   expect counts(tab) == ["112", "521", "638"]
 }
 
+test "dragged into Ah Fei's minute, Auntie Ding starts below him" {
+  tab = open_revealed()
+  tab.type("When Auntie Ding answers", "0")
+  expect counts(tab) == ["955", "953", "888"]
+  expect verdict(tab)
+    == "Raw score showed the best answer most often. "
+      + "955 visitors reached it, 2 more than with Cautious approval."
+  tab.type("Visitor to follow", "0")
+  expect tab.texts(css("#visitor .initial")) == ["A", "D", "A", "D", "A", "D"]
+}
+
 test "nobody wins if the best answer comes too late" {
   tab = open_revealed()
   tab.type("When Auntie Ding answers", "960")

@@ -37,3 +37,18 @@ test "a tie goes to the earlier answer" {
   )
   expect page.map(tally => tally.answer) == [1, 0]
 }
+
+test "a tie between answers of the same minute goes to the earlier letter, on trial or off it" {
+  ranking = Ranking {
+    method: each(Method.raw, Method.cautious, Method.trial),
+    trial_length: each(0, 30),
+  }
+
+  tied = [
+    Tally { answer: 3, posted: 5 },
+    Tally { answer: 0, posted: 6 },
+    Tally { answer: 1, posted: 5 },
+    Tally { answer: 4, posted: 5 },
+  ]
+  expect ranking.page(tied, 6).map(tally => tally.answer) == [1, 3, 4, 0]
+}
