@@ -15,6 +15,9 @@ pub fn Setup.visitors(self) -> List<Visitor> { crowd.gather(@seed, @patience) }
 pub fn Setup.with_next_crowd(self) -> Setup { Setup { ..self, seed: @seed % last_seed + 1 } }
 
 pub fn Setup.ranking(self, method: Method) -> Ranking {
+  // The answers have no say in how a method is set up.
+  claim result.method == method and result.trial_length == @trial_length
+
   Ranking { method, trial_length: @trial_length }
 }
 
@@ -37,10 +40,17 @@ pub data Run { key method: Method, visits: List<Visit>, shown: Int }
 
 pub type Contest { pub readonly setup: Setup, pub readonly runs: List<Run> }
   // Every method takes part, and all of them face the same answers and the same visitors.
+  // This avoids Setup's helpers, which the code calls and which can see the answers' qualities.
   claim @runs.size == Method.all.size
   claim every at, run in @runs {
+    ranking = Ranking { method: run.method, trial_length: @setup.trial_length }
     run.method == Method.all[at]
-      and day.is_day(run.visits, @setup.ranking(run.method), @setup.answers, @setup.visitors())
+      and day.is_day(
+        run.visits,
+        ranking,
+        @setup.answers,
+        crowd.gather(@setup.seed, @setup.patience),
+      )
   }
   claim every run in @runs {
     run.shown == run.visits.count(visit => visit.reached(@setup.best()))
@@ -81,4 +91,41 @@ pub fn Contest.winners(self) -> List<Method> {
     shown = @run(method).shown
     shown > 0 and @runs.all(other => other.shown <= shown)
   })
+}
+
+// Ranking methods never see hidden quality. Give the answers any other qualities, and a method
+// shows each visitor the very same page, until some visitor has reacted differently.
+pub proof fn quality_is_hidden(one: Contest, other: Contest, method: Method, now: Int) {
+  require differ_only_in_quality(one.setup, other.setup) and 0 <= now < day_length
+  require react_alike(one, other, method, now)
+
+  claim one.run(method).visits[now].visitor == other.run(method).visits[now].visitor
+  claim one.run(method).visits[now].page == other.run(method).visits[now].page
+
+  tallies_agree(one, other, method, now)
+}
+
+// By induction on the minutes, the same reactions leave the same tallies.
+proof fn tallies_agree(one: Contest, other: Contest, method: Method, now: Int) {
+  require differ_only_in_quality(one.setup, other.setup) and 0 <= now < day_length
+  require react_alike(one, other, method, now)
+
+  claim day.found_at(now, one.run(method).visits, one.setup.answers)
+    == day.found_at(now, other.run(method).visits, other.setup.answers)
+
+  if now > 0 { tallies_agree(one, other, method, now - 1) }
+}
+
+spec fn differ_only_in_quality(one: Setup, other: Setup) -> Bool {
+  other == Setup { ..one, answers: other.answers }
+    and every id: AnswerId { one.answers[id].posted == other.answers[id].posted }
+}
+
+spec fn react_alike(one: Contest, other: Contest, method: Method, until: Int) -> Bool {
+  every minute in 0..until {
+    every id: AnswerId {
+      one.run(method).visits[minute].reaction(id, one.setup.answers)
+        == other.run(method).visits[minute].reaction(id, other.setup.answers)
+    }
+  }
 }

@@ -1,3 +1,4 @@
+import ./crowd { Quality }
 import ./story
 
 test "everyone who comes after the best answer sees it, if nobody gives up" {
@@ -39,6 +40,23 @@ test "a visitor who reaches an answer under two methods treats it alike" {
       expect Set.of(reactions.filter(reaction => reaction != :unreached)).size <= 1
     }
   }
+}
+
+test "other qualities change no page until a visitor has reacted differently" {
+  var other = story.setup
+  other.answers[each(0..answer_count)].quality = each(Quality(0), Quality(96), Quality(100))
+  for at, run in Contest(other).runs {
+    for minute, visit in Contest(story.setup).runs[at].visits {
+      expect run.visits[minute].page == visit.page
+      if run.visits[minute].tallies != visit.tallies { break }
+    }
+  }
+}
+
+test "a newcomer gets its whole trial, whatever anyone's quality is" (qualities: [Quality; 5]) {
+  var setup = story.setup
+  for id, quality in qualities { setup.answers[id].quality = quality }
+  expect Contest(setup).run(:trial).visits[600..630].all(visit => visit.position(4) == 0)
 }
 
 expect Setup { ..story.setup, seed: 9999 }.with_next_crowd().seed == 1

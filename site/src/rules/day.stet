@@ -102,7 +102,7 @@ spec fn is_counted(visit: Visit, found: [Tally], answers: Answers) -> Bool {
 }
 
 // The tallies as the visitor of this minute finds them.
-spec fn found_at(minute: Int, visits: [Visit], answers: Answers) -> [Tally] {
+pub spec fn found_at(minute: Int, visits: [Visit], answers: Answers) -> [Tally] {
   if minute == 0 { blank_tallies(answers) } else { visits[minute - 1].tallies }
 }
 

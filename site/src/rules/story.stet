@@ -1,6 +1,8 @@
 // The day that the page tells of.
 import ./contest { Setup }
+import ./crowd
 import ./day { Answer, Visit }
+import ./ranking { Ranking }
 import ./tally { Tally, day_length }
 
 pub const setup = Setup {
@@ -20,6 +22,14 @@ pub const setup = Setup {
 
 // The story's day as most sites would order it.
 pub fn visits() -> List<Visit> {
+  // It keeps the same rules as a day in a contest does.
+  claim day.is_day(
+    result,
+    Ranking { method: :raw, trial_length: setup.trial_length },
+    setup.answers,
+    crowd.gather(setup.seed, setup.patience),
+  )
+
   day.play(setup.ranking(:raw), setup.answers, setup.visitors())
 }
 

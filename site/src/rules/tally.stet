@@ -46,3 +46,10 @@ pub fn Tally.cautious_approval(self) -> Int {
   rate = (up + z * z / 2.0 - doubt) / (votes + z * z)
   (rate * 1_000_000.0).round().to_int_clamped(0, 1_000_000)
 }
+
+// Approval comes from the votes alone, so it can't look an answer's quality up by its id.
+pub proof fn approval_sees_only_votes(one: Tally, other: Tally) {
+  require one.up == other.up and one.down == other.down
+
+  claim one.cautious_approval() == other.cautious_approval()
+}
