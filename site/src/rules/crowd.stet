@@ -23,6 +23,10 @@ pub data Visitor {
 
 // What the visitor does if they get as far as this answer.
 pub fn Visitor.opinion(self, answer: AnswerId, quality: Quality) -> Reaction {
+  // Quality decides which way they vote, and never whether they read or vote.
+  claim result != :unreached and (result == :read) == (@standards[answer] is none)
+  claim if @standards[answer] is some(least) { (result == :upvoted) == (least <= quality) }
+
   standard = @standards[answer] else return :read
   if quality >= standard { :upvoted } else { :downvoted }
 }

@@ -22,11 +22,19 @@ pub fn Visit.reached(self, answer: AnswerId) -> Bool {
 }
 
 pub fn Visit.reaction(self, answer: AnswerId, answers: Answers) -> Reaction {
+  claim (result == :unreached) == not @reached(answer)
+  claim result == :unreached or result == @visitor.opinion(answer, answers[answer].quality)
+
   if @reached(answer) { @visitor.opinion(answer, answers[answer].quality) } else { :unreached }
 }
 
 // Where the answer was on the visitor's page, counting from 0, or none if it wasn't posted yet.
 pub fn Visit.position(self, answer: AnswerId) -> Int? {
+  claim match result {
+    some(at) => 0 <= at < @page.size and @page[at].answer == answer
+    none => every tally in @page { tally.answer != answer }
+  }
+
   @page.find_where(tally => tally.answer == answer)
 }
 
@@ -108,4 +116,49 @@ pub spec fn found_at(minute: Int, visits: [Visit], answers: Answers) -> [Tally] 
 
 spec fn is_by_id(tallies: [Tally]) -> Bool {
   tallies.size == answer_count and every id: AnswerId { tallies[id].answer == id }
+}
+
+// At any time of day, an answer's counts are of the visitors so far who reached it, once each.
+pub proof fn counts_are_of_visitors(
+  visits: [Visit],
+  ranking: Ranking,
+  answers: Answers,
+  crowd: [Visitor],
+  id: AnswerId,
+  now: Int,
+) {
+  require is_day(visits, ranking, answers, crowd) and 0 <= now <= visits.size
+
+  spec tally = found_at(now, visits, answers)[id]
+  claim tally.answer == id and tally.posted == answers[id].posted
+  claim tally.readers == visits[..now].count(visit => visit.reached(id))
+  claim tally.up == visits[..now].count(visit => visit.reaction(id, answers) == :upvoted)
+  claim tally.down == visits[..now].count(visit => visit.reaction(id, answers) == :downvoted)
+
+  if now > 0 {
+    counts_are_of_visitors(visits, ranking, answers, crowd, id, now - 1)
+  }
+}
+
+// An answer is on every page from the minute that it's posted, once, and is never read before then.
+pub proof fn answer_appears_when_posted(
+  visits: [Visit],
+  ranking: Ranking,
+  answers: Answers,
+  crowd: [Visitor],
+  id: AnswerId,
+  now: Int,
+) {
+  require is_day(visits, ranking, answers, crowd) and 0 <= now < visits.size
+
+  claim visits[now].page.count(tally => tally.answer == id) == Int(answers[id].posted <= now)
+  claim if visits[now].reached(id) { answers[id].posted <= now }
+
+  counts_are_of_visitors(visits, ranking, answers, crowd, id, now)
+  spec found = found_at(now, visits, answers)
+  spec posted = found.filter(tally => tally.posted <= now)
+  prove is_by_id(found)
+  prove is_permutation(visits[now].page, posted)
+  prove found == [found[0], found[1], found[2], found[3], found[4]]
+  prove posted.count(tally => tally.answer == id) == Int(answers[id].posted <= now)
 }

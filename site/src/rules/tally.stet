@@ -28,6 +28,11 @@ pub fn Tally.score(self) -> Int { @up - @down }
 
 // Returns the tally once one more visitor has come and gone.
 pub fn Tally.after(self, reaction: Reaction) -> Tally {
+  claim result.answer == @answer and result.posted == @posted
+  claim result.readers == @readers + Int(reaction != :unreached)
+  claim result.up == @up + Int(reaction == :upvoted)
+  claim result.down == @down + Int(reaction == :downvoted)
+
   match reaction {
     :unreached => self
     :read => Tally { ..self, readers: @readers + 1 }
