@@ -1,5 +1,6 @@
 import ./crowd { Quality }
 import ./story
+import ./tally { Minute, Tally }
 
 test "everyone who comes after the best answer sees it, if nobody gives up" {
   contest = Contest(Setup { ..story.setup, patience: 100 })
@@ -60,3 +61,59 @@ test "a newcomer gets its whole trial, whatever anyone's quality is" (qualities:
 }
 
 expect Setup { ..story.setup, seed: 9999 }.with_next_crowd().seed == 1
+
+// A plain model, written from README.md. It shares only the crowd and the formula for approval with
+// the code, and those have tests of their own.
+fn model_is_above(one: Tally, other: Tally, method: Method, trial_length: Int) -> Bool {
+  is_new = method == :trial and one.readers < trial_length
+  is_other_new = method == :trial and other.readers < trial_length
+  if is_new != is_other_new { return is_new }
+  lead = if method == :raw {
+    (one.up - one.down) - (other.up - other.down)
+  } else {
+    one.cautious_approval() - other.cautious_approval()
+  }
+
+  if lead != 0 and not is_new { return lead > 0 }
+  if one.posted != other.posted { one.posted < other.posted } else { one.answer < other.answer }
+}
+
+fn model_tallies(setup: Setup, method: Method) -> List<Tally> {
+  var tallies =
+    List.filled_by(answer_count, answer => Tally { answer, posted: setup.answers[answer].posted })
+  for minute, visitor in crowd.gather(setup.seed, setup.patience) {
+    page = tallies.filter(tally => tally.posted <= minute)
+    for tally in page {
+      above = page.count(other => model_is_above(other, tally, method, setup.trial_length))
+      if above >= visitor.depth { continue }
+      edit counted = tallies[tally.answer]
+      counted.readers += 1
+      standard = visitor.standards[tally.answer] else continue
+      if standard > setup.answers[tally.answer].quality {
+        counted.down += 1
+      } else {
+        counted.up += 1
+      }
+    }
+  }
+
+  tallies
+}
+
+// With so few times to choose from, answers often share a minute or queue for a trial.
+table Arrival | minute: Minute {
+  opening     | 0
+  soon        | 10
+  afternoon   | 300
+  last        | 959
+  late        | 960
+}
+
+test "a contest agrees with the plain model" (drawn: Setup, arrivals: [Arrival; 5]) {
+  var setup = copy drawn
+  for id, arrival in arrivals { setup.answers[id].posted = arrival.minute }
+  contest = Contest(setup)
+  for method in Method.all {
+    expect contest.run(method).visits[day_length - 1].tallies == model_tallies(setup, method)
+  }
+}

@@ -16,6 +16,11 @@ test "a series has the crowds that follow the setup's own" {
   expect series.average(:cautious) == (F64(first + second) / 2.0).round().to_int()
 }
 
+test "the story's next hundred crowds have the averages that README.md gives" {
+  series = series_of(story.setup, 100)
+  expect Method.all.map(method => series.average(method)) == [98, 482, 631]
+}
+
 test "a shared first place is a tie and not a win" {
   series = series_of(Setup { ..story.setup, trial_length: 0 }, 3)
   expect Method.all.map(method => series.wins(method)) == [0, 0, 0]
