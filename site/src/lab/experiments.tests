@@ -7,16 +7,20 @@ test "when the best answer comes first, trials only get in its way" {
   tab = open_revealed()
   tab.click("She grabs the sofa")
   expect tab.texts(css(".time")) == ["13:00", "08:40", "10:00", "08:00", "18:00"]
-  expect counts(tab)[..2] == ["960", "960"]
+  expect counts(tab) == ["960", "960", "886"]
   expect verdict(tab)
-    .starts_with("It’s a tie between Raw score and Cautious approval. 960 visitors")
+    == "It’s a tie between Raw score and Cautious approval. "
+      + "960 visitors reached it, 74 more than with Newcomer’s trial."
   expect tab.texts(css(".won h3")) == ["Raw score", "Cautious approval"]
 }
 
 test "cautious approval wins when the best answer has to queue behind four long trials" {
   tab = open_revealed()
   tab.click("A queue for long trials")
-  expect verdict(tab).starts_with("Cautious approval showed the best answer most often.")
+  expect counts(tab) == ["180", "692", "485"]
+  expect verdict(tab)
+    == "Cautious approval showed the best answer most often. "
+      + "692 visitors reached it, 207 more than with Newcomer’s trial."
   expect tab.has_text(css(".trial p"), "until 200 people have read them")
 }
 
@@ -24,6 +28,7 @@ test "when nobody scrolls, the trial loses just Ermao's thirty readers" {
   tab = open_revealed()
   tab.click("Nobody scrolls")
   expect counts(tab) == ["0", "0", "630"]
+  expect verdict(tab).ends_with("630 visitors reached it, 630 more than with Raw score.")
   tab.type("Readers in a newcomer’s trial", "50")
   expect counts(tab) == ["0", "0", "610"] and tab.texts(css(".settings b")) == ["0%", "50"]
 }

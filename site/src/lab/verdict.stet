@@ -40,7 +40,6 @@ fn headline(outcome: Contest) -> Text {
 fn detail(outcome: Contest) -> Text {
   winner = outcome.winners().first() else return say(:no_margin(0))
   most = outcome.run(winner).shown
-  losers = outcome.runs.map(run => (run.method, run.shown)).filter(((_, shown)) => shown < most)
-  (runner_up, count) = losers.max_by(((_, shown)) => shown) else return say(:no_margin(most))
-  say(:margin(most, most - count, methods.name(runner_up)))
+  second = outcome.runner_up() else return say(:no_margin(most))
+  say(:margin(most, most - outcome.run(second).shown, methods.name(second)))
 }

@@ -58,6 +58,7 @@ pub type Contest { pub readonly setup: Setup, pub readonly runs: List<Run> }
 
 pub fn Contest.new(setup: Setup) -> Contest {
   claim result.setup == setup
+  claim never panics
 
   visitors = setup.visitors()
   Contest { setup, runs: Method.all.map(method => run_method(method, setup, visitors)) }
@@ -70,7 +71,11 @@ fn run_method(method: Method, setup: Setup, visitors: [Visitor]) -> Run {
   Run { method, visits, shown }
 }
 
-pub fn Contest.run(self, method: Method) -> read Run { @runs[Int(method)] }
+pub fn Contest.run(self, method: Method) -> read Run {
+  claim result.method == method and @runs.has(result)
+
+  @runs[Int(method)]
+}
 
 // Returns every method that showed the best answer most often, so there are several in a tie, and
 // none if it was shown to nobody.
@@ -91,6 +96,19 @@ pub fn Contest.winners(self) -> List<Method> {
     shown = @run(method).shown
     shown > 0 and @runs.all(other => other.shown <= shown)
   })
+}
+
+// Returns the method that came closest to the winners, or none if all of them did equally well.
+pub fn Contest.runner_up(self) -> Method? {
+  claim (result is none) == every run in @runs { run.shown == @runs[0].shown }
+  claim if result is some(second) {
+    not @winners().has(second) and every run in @runs {
+      @winners().has(run.method) or run.shown <= @run(second).shown
+    }
+  }
+
+  beaten = Method.all.filter(method => @runs.any(other => other.shown > @run(method).shown))
+  beaten.max_by(method => @run(method).shown)
 }
 
 // Ranking methods never see hidden quality. Give the answers any other qualities, and a method

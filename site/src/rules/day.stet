@@ -46,7 +46,7 @@ pub fn play(ranking: Ranking, answers: Answers, crowd: [Visitor]) -> List<Visit>
   var tallies = blank_tallies(answers)
   for minute, visitor in crowd {
     invariant visits.size == minute and tallies == found_at(minute, visits, answers)
-    invariant is_by_id(tallies)
+    invariant is_by_id(tallies) and every tally in tallies { tally.readers <= minute }
     invariant is_day(visits, ranking, answers, crowd[..minute])
 
     visit = receive(visitor, ranking.page(tallies, minute), tallies, answers)
@@ -68,7 +68,7 @@ fn blank_tallies(answers: Answers) -> List<Tally> {
 }
 
 fn receive(visitor: Visitor, take page: List<Tally>, found: [Tally], answers: Answers) -> Visit {
-  proved require is_by_id(found)
+  proved require is_by_id(found) and every tally in found { tally.readers < Int.max_value() }
   claim result.visitor == visitor and result.page == page and is_by_id(result.tallies)
   claim is_counted(result, found, answers) and is_fair(result, found)
 
