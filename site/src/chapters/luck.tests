@@ -32,15 +32,6 @@ test "if no method shows anyone the best answer, none wins or ties with any crow
   expect tab.texts(css("#luck td b")) == ["0", "0", "0", "0", "0", "0", "0", "0", "0"]
 }
 
-test "when everyone reads everything, the methods tie with every crowd" {
-  set_time_limit(120s)
-  tab = open_revealed()
-  tab.click("Everyone reads everything")
-  tab.click("Try 100 other crowds")
-  wait(3s)
-  expect tab.texts(css("#luck td b")) == ["660", "0", "100", "660", "0", "100", "660", "0", "100"]
-}
-
 test "changing the day stops a run and clears its results" {
   tab = open_revealed()
   tab.click("Try 100 other crowds")
@@ -50,4 +41,18 @@ test "changing the day stops a run and clears its results" {
   wait(100ms)
   expect tab.count(css(".dots i")) == 0 and tab.texts(css("#luck td b")).all(cell => cell == "–")
   expect tab.is_enabled("Try 100 other crowds")
+}
+
+test "a run that's started again after a change has none of the old day's crowds" {
+  set_time_limit(120s)
+  tab = open_revealed()
+  tab.click("Try 100 other crowds")
+  wait(100ms)
+  tab.click("Everyone reads everything")
+  tab.click("Try 100 other crowds")
+  wait(3s)
+  expect tab.is_visible("100 of 100 crowds tried") and tab.count(css(".dots i")) == 300
+
+  // When everyone reads everything, the methods tie with every crowd.
+  expect tab.texts(css("#luck td b")) == ["660", "0", "100", "660", "0", "100", "660", "0", "100"]
 }

@@ -12,7 +12,14 @@ pub data Setup { answers: Answers, seed: Seed, patience: Patience, trial_length:
 
 pub fn Setup.visitors(self) -> List<Visitor> { crowd.gather(@seed, @patience) }
 
-pub fn Setup.with_next_crowd(self) -> Setup { Setup { ..self, seed: @seed % last_seed + 1 } }
+pub fn Setup.with_next_crowd(self) -> Setup {
+  // Only the crowd changes, and none comes round again until all of the others have.
+  claim result.answers == @answers and result.patience == @patience
+  claim result.trial_length == @trial_length
+  claim result.seed == if @seed == last_seed { 1 } else { @seed + 1 }
+
+  Setup { ..self, seed: @seed % last_seed + 1 }
+}
 
 pub fn Setup.ranking(self, method: Method) -> Ranking {
   // The answers have no say in how a method is set up.
