@@ -1,4 +1,4 @@
-import test_tabs { wait }
+import test_tabs { css, open_tab, wait }
 import ./helpers { counts, open_revealed }
 
 with test_tabs
@@ -25,6 +25,16 @@ test "a reload keeps the day" {
   tab.reload()
   tab.click("Reveal their hidden quality")
   expect counts(tab) == ["0", "0", "630"]
+}
+
+test "the later chapters stay hidden from a shared link, and again after a reload" {
+  later = css("#watch, #replay, #luck, .lessons")
+  tab = open_tab("/?day=280-40-30-0-40-120-500-600")
+  expect tab.count(later) == 0
+  tab.click("Reveal their hidden quality")
+  expect tab.count(later) == 4 and tab.is_visible("Crowd no. 280")
+  tab.reload()
+  expect tab.count(later) == 0
 }
 
 test "a damaged link opens the story's day" {
