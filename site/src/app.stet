@@ -1,3 +1,5 @@
+must be proved  // README.md calls these rules proved, so no claim may slip to being only tested.
+
 import messages
 import ./chapters/closing { Closing }
 import ./chapters/guess { Guess }
