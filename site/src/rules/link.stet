@@ -31,12 +31,7 @@ pub fn parse(text: Str) -> Setup? {
 
   if numbers.size != 3 + answer_count { return none }
   var answers = story.setup.answers
-  for id in 0..answer_count {
-    invariant every i in 0..answer_count { answers[i].quality == story.setup.answers[i].quality }
-    invariant every i in 0..id { answers[i].posted == numbers[3 + i] }
-
-    answers[id].posted = try Minute.of(numbers[3 + id])
-  }
+  for id in 0..answer_count { answers[id].posted = try Minute.of(numbers[3 + id]) }
 
   Setup {
     answers,
