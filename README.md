@@ -18,32 +18,42 @@ It's written in Stet, whose pages are experimental, and it has been tried only i
 
 ## The rules it keeps
 
-These hold for any arrival times, qualities and crowd.
+These hold for any arrival times, qualities, settings and crowd.
 
 | Rule | What's proved | In site/src/rules |
 |-|-|-|
-| A visitor votes at most once on an answer, and only on one that they reached. | A visit adds at most one vote to each answer that the visitor read down to, and leaves the other answers' counts as they were. Nothing else changes a count. | day.stet |
-| Ranking methods never see hidden quality. | Every page is worked out from the time and the public tallies alone. A tally holds an answer's id, posting time, readers and votes, and its counts start at zero. | day.stet, tally.stet |
-| Every method faces the same visitors. | In a comparison, each minute's visitor is the same under all three methods, with the same patience and tastes. | contest.stet |
-| The verdict reports which method actually showed the best answer most often. | A method's count is the number of its visits that reached the answer of highest quality. The winners are just the methods that no other beats, so a tie names them all. | contest.stet |
+| A visitor votes at most once on an answer, and only on one that they reached. | A visit adds at most one vote to each answer that the visitor read down to, and leaves the other answers' counts as they were. At any time, an answer's readers and votes are exactly those of the visitors so far. | day.stet, tally.stet |
+| Ranking methods never see hidden quality. | Give the answers any other qualities, and each method shows the very same pages until some visitor has reacted differently. Quality decides only which way a vote goes. A page comes from the time, the method, the trial's length and the public tallies, and cautious approval from the votes alone. | contest.stet, crowd.stet, tally.stet |
+| Every method faces the same visitors. | In a comparison, each minute's visitor is the same under all three methods, with the same patience and tastes. The answers have no say in who comes. | contest.stet |
+| The verdict reports which method actually showed the best answer most often. | A method's count is the number of its visits that reached the answer of highest quality. The winners are just the methods that showed it to somebody and that no other beats, so a tie names them all. There's no winner exactly when nobody reached it. The runner-up is the best of the rest. | contest.stet |
 
-It's also proved that a page has every answer posted so far, once each, in its method's order (ranking.stet).
+It's also proved that:
 
-These are only tested:
+- a page has every answer posted so far, once each, in its method's order, including its ties and the queue for trials (ranking.stet, day.stet)
+- the day in chapters 1 and 2 is played by the same rules, under raw score (story.stet)
+- each of the other crowds gets a real contest that differs only in its visitors, and the wins, ties and averages follow from those counts (series.stet)
+- a link's text reads back as the day that it was written for, and can't change the qualities (link.stet)
+- running a contest and reading a link never panic. `stet prove` still lists `Tally.after` as assumed to return, since a count could overflow in principle, but none does in a contest.
 
-- the formula for cautious approval, the order of tied answers, and the queue for trials
-- that a crowd has the stated odds, and that votes follow quality
-- the marks for your ranking, the totals over 100 crowds, and links
-- all that's on the screen, including the verdict's wording, the drawings and the narration
+The proofs stop at the views, and they take the crowd and the formula for cautious approval as given. These are only tested:
+
+- that cautious approval is Wilson's lower bound, which is tried on every count of votes that a day can bring
+- that a crowd has the stated odds, so that an answer's share of upvotes follows its quality
+- the marks for your ranking, and the number of visitors who come after the best answer
+- that the page gives the rules your day, keeps it in the address, tries 100 crowds, and forgets them when the day changes
+- all that's on the screen, including the verdict's wording and margin, the drawings, the narration and the chapters that stay hidden
+
+The tests also compare whole contests with a plain model. No rule is left to a check at run time.
 
 The Chinese text hasn't been read by a native speaker, or looked at in a Chinese font.
 
 ## Choices where the brief was silent
 
-- An answer was *shown* to a visitor if they read as far as it. It needn't have been on top. If no method showed the best answer to anyone, none is crowned.
+- An answer was *shown* to a visitor if they read as far as it. It needn't have been on top. If no method showed the best answer to anyone, none is crowned. In chapter 4 such a crowd is neither a win nor a tie, though its zeros count in the averages.
 - Quality is the chance that a voter votes up. Half of an answer's readers vote, and by default four in ten go on to the next answer.
-- Cautious approval is the lower end of Wilson's 95% interval.
-- A trial lasts until 30 people, by default, have read the newcomer, and cautious approval then ranks it. Several newcomers queue at the top, the earliest first. Any tie goes to the earlier answer.
+- Cautious approval is the lower end of Wilson's 95% interval, to the nearest millionth.
+- A trial lasts until 30 people, by default, have read the newcomer, and cautious approval then ranks it. Several newcomers queue at the top, the earliest first.
+- Any tie goes to the earlier answer. Of answers posted in the same minute, the earlier letter goes first, in a tie and in the queue for trials.
 - The story's crowd, no. 279, was picked by hand because it gives the worst answer two lucky upvotes. Its counts (112, 521 and 638) are near the averages of the next hundred crowds (98, 482 and 631).
 - The later chapters stay hidden until you've ranked, even after a reload or from a shared link. A damaged link opens the story's own day.
 
