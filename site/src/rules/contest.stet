@@ -47,7 +47,7 @@ pub data Run { key method: Method, visits: List<Visit>, shown: Int }
 
 pub type Contest { pub readonly setup: Setup, pub readonly runs: List<Run> }
   // Every method takes part, and all of them face the same answers and the same visitors.
-  // This avoids Setup's helpers, which the code calls and which can see the answers' qualities.
+  // This spells out the ranking and the crowd, since Setup's helpers for them can see qualities.
   claim @runs.size == Method.all.size
   claim every at, run in @runs {
     ranking = Ranking { method: run.method, trial_length: @setup.trial_length }
