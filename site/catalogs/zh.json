@@ -107,8 +107,10 @@
   "site/src/lab/settings.Say.trial_length: Readers in a newcomer’s trial": "新回答试用期的读者数",
   "site/src/lab/verdict.Say.all_tie: All three methods tie.": "三种方法打成平手。",
   "site/src/lab/verdict.Say.margin: {count, plural, one {# visitor} other {# visitors}} reached it, {lead} more than with {next}.": "{count, plural, other {# 位访客}}读到了它，比“{next}”多 {lead} 位。",
-  "site/src/lab/verdict.Say.no_margin: {count, plural, =0 {Try posting it earlier.} one {# visitor reached it with each.} other {# visitors reached it with each.}}": "{count, plural, =0 {试试让它早点发布。} other {每种方法下都有 # 位访客读到它。}}",
+  "site/src/lab/verdict.Say.no_margin: {count, plural, one {# visitor} other {# visitors}} reached it with each.": "每种方法下都有 {count, plural, other {# 位访客}}读到它。",
   "site/src/lab/verdict.Say.nobody: No method showed anyone the best answer.": "没有一种方法让人读到最佳回答。",
+  "site/src/lab/verdict.Say.post_earlier: Try posting it earlier.": "试试让它早点发布。",
+  "site/src/lab/verdict.Say.read_further: Try letting more readers go on to the next answer.": "试试调高“继续读下一个回答的比例”。",
   "site/src/lab/verdict.Say.tie: It’s a tie between {methods}.": "{methods}并列第一。",
   "site/src/lab/verdict.Say.verdict: The verdict": "结论",
   "site/src/lab/verdict.Say.wins: {method} showed the best answer most often.": "“{method}”让最多的人读到了最佳回答。",

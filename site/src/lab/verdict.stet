@@ -3,7 +3,7 @@ import icons { Icon }
 import locale
 import messages
 import ../parts/methods
-import ../rules/contest { Contest }
+import ../rules/contest { Contest, Setup }
 
 table Say                                   | text: Literal? {
   verdict                                   | `The verdict`
@@ -12,7 +12,9 @@ table Say                                   | text: Literal? {
   all_tie                                   | `All three methods tie.`
   nobody                                    | `No method showed anyone the best answer.`
   margin(count: Int, lead: Int, next: Text) | `{count, plural, one {# visitor} other {# visitors}} reached it, {lead} more than with {next}.`
-  no_margin(count: Int)                     | `{count, plural, =0 {Try posting it earlier.} one {# visitor reached it with each.} other {# visitors reached it with each.}}`
+  no_margin(count: Int)                     | `{count, plural, one {# visitor} other {# visitors}} reached it with each.`
+  post_earlier                              | `Try posting it earlier.`
+  read_further                              | `Try letting more readers go on to the next answer.`
 }
 
 Say is translated
@@ -38,8 +40,13 @@ fn headline(outcome: Contest) -> Text {
 }
 
 fn detail(outcome: Contest) -> Text {
-  winner = outcome.winners().first() else return say(:no_margin(0))
+  winner = outcome.winners().first() else return advice(outcome.setup)
   most = outcome.run(winner).shown
   second = outcome.runner_up() else return say(:no_margin(most))
   say(:margin(most, most - outcome.run(second).shown, methods.name(second)))
+}
+
+// If the best answer had an audience and still went unread, they all gave up before they got to it.
+fn advice(setup: Setup) -> Text {
+  say(if setup.audience() == 0 { :post_earlier } else { :read_further })
 }

@@ -1,6 +1,5 @@
 import test_tabs { css }
 import ../chapters/helpers { open_revealed, verdict }
-import ../rules/contest { Setup }
 import ../rules/story
 import ../rules/tally { Minute }
 
