@@ -89,3 +89,10 @@ test "at midnight, the cards and the chart's badges stand in order of score" {
   badges = [0, 2, 3, 1, 4].map(answer => tab.bounding_box(css(".head .author-{answer}")).y)
   expect badges[0] < badges[1] < badges[2] < badges[3] < badges[4]
 }
+
+test "the vote that puts Teacher Chen ahead of Little Bao also moves the cards" {
+  tab = open_revealed()
+  tab.type("Time of day", "120")
+  expect tab.texts(css("#watch .score")) == ["+20", "0", "+1"]
+  expect tab.texts(css("#watch .place")) == ["1", "3", "2"]
+}
