@@ -96,3 +96,34 @@ test "the vote that puts Teacher Chen ahead of Little Bao also moves the cards" 
   expect tab.texts(css("#watch .score")) == ["+20", "0", "+1"]
   expect tab.texts(css("#watch .place")) == ["1", "3", "2"]
 }
+
+// Reading back all 960 minutes takes about a minute, so this picks the two ends of the day and the
+// visitors on each side of every arrival or change of places.
+fn eventful_minutes() -> List<Int> {
+  orders = story.visits().map(visit => visit.page.map(tally => tally.answer))
+  var minutes: List<Int> = [0, 959]
+  for minute in 1..orders.size {
+    if orders[minute] != orders[minute - 1] { minutes.extend([minute - 1, minute]) }
+  }
+
+  minutes
+}
+
+test "all day long, each card's place follows from the scores that are shown" {
+  set_time_limit(120s)
+  tab = open_revealed()
+  for minute in eventful_minutes() {
+    tab.type("Time of day", "{minute}")
+    scores = tab.texts(css("#watch .score")).filter_map(score => score.replace("−", "-").to_int())
+
+    // The cards are listed in the order that they were posted, which settles a tie.
+    var places = List<Text>()
+    for at, score in scores {
+      earlier = scores[..at].count(other => other >= score)
+      later = scores[at + 1..].count(other => other > score)
+      places.push("{1 + earlier + later}")
+    }
+
+    expect not places.is_empty() and tab.texts(css("#watch .place")) == places
+  }
+}
