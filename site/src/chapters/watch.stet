@@ -45,7 +45,7 @@ pub view Watch() {
       <Narration visit={@visits[playback.minute]}/>
       <Controls/>
       <div class="stage">
-        <Seats visit={@visits[playback.minute]}/>
+        <Seats tallies={@visits[playback.minute].tallies} minute={playback.minute}/>
         <Curtain visits={@visits} minute={playback.minute} playhead={playback.playhead}/>
         <div class="chart"><Scores visits={@visits} minute={playback.minute}/></div>
       </div>
@@ -97,12 +97,15 @@ view Controls() {
 }
 
 // The answers keep their order in the document and are placed by a transform, so that they slide.
-view Seats(visit: Visit) {
+view Seats(tallies: [Tally], minute: Int) {
+  // This minute's votes are in the tallies, so the order may not be the one that its visitor found.
+  page = story.setup.ranking(:raw).page(tallies, minute)
+
   <figure>
     <figcaption>{say(:the_page)}</figcaption>
     <div class="seats">
-      for tally in visit.tallies {
-        <Seat tally={tally} position={visit.position(tally.answer)}/>
+      for tally in tallies {
+        <Seat tally={tally} position={page.find(tally)}/>
       }
     </div>
   </figure>
