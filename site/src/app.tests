@@ -19,7 +19,7 @@ test "changing the language keeps the reader's place and her day" {
 test "the page fits a phone and a tablet" {
   set_time_limit(120s)
   tab = open_tab("/")
-  tab.resize(each(340, 390, 860), 800)
+  tab.resize(each(320, 340, 390, 860), 800)
   expect not tab.overflows_horizontally(css("html"))
   tab.click("Reveal their hidden quality")
   expect not tab.overflows_horizontally(css("html"))
