@@ -25,6 +25,19 @@ test "the page fits a phone and a tablet" {
   expect not tab.overflows_horizontally(css("html"))
 }
 
+test "nothing spills out of its box when the figures are at their longest, in either language" {
+  set_time_limit(120s)
+  tab = open_revealed()
+  tab.type("Time of day", "959")
+  if each(false, true) { tab.click("中文") }
+  for width in [320, 340, 360, 390, 580, 860, 970] {
+    tab.resize(width, 800)
+    for box in ["html", "section", ".panel", ".answer", ".seat", "#visitor li", ".data-table"] {
+      expect not tab.overflows_horizontally(css(box))
+    }
+  }
+}
+
 test "random clicks and keys break nothing" {
   set_time_limit(120s)
   tab = open_revealed()
