@@ -5,4 +5,5 @@ h3 { margin-bottom: 0.4rem; font-size: 1.2rem }
 .lessons div { padding-top: 0.8rem; border-top: 3px solid var(--gold) }
 
 footer { display: flex; flex-wrap: wrap; align-items: center; gap: 1rem 2.5rem }
+footer button { max-width: 100%; white-space: normal }
 footer small { flex: 1 1 24rem }

@@ -2,7 +2,7 @@
 h3 { font-size: 1.1rem }
 b { font-size: 1.2rem }
 
-.spread { display: flex; align-items: center; gap: 0.6rem; width: 100%; min-width: 11rem; padding-block: 0.7rem; color: var(--muted-foreground) }
+.spread { display: flex; align-items: center; gap: 0.6rem; width: 100%; min-width: 8rem; padding-block: 0.7rem; color: var(--muted-foreground) }
 
 .dots {
   position: relative;

@@ -53,3 +53,9 @@ small { color: var(--muted-foreground); font-size: 0.8rem }
   .place { display: none }
   .stage > :global(figure) > :global(figcaption) { height: 2.6rem; line-height: 1.25 }
 }
+
+/* There's no room for the beads beside the cards. */
+@media (max-width: 22rem) {
+  .stage { grid-template-columns: minmax(0, 1fr) }
+  .stage > :global(figure) > :global(figcaption) { height: auto }
+}
