@@ -118,6 +118,23 @@ pub fn Contest.runner_up(self) -> Method? {
   beaten.max_by(method => @run(method).shown)
 }
 
+// No method shows the best answer to more than its audience, and all of them reach it if nobody
+// gives up. So when there's no winner, either it has no audience or more patience would help.
+pub proof fn audience_is_the_limit(contest: Contest, method: Method) {
+  claim contest.run(method).shown <= contest.setup.audience()
+  claim if contest.setup.patience == 100 { contest.run(method).shown == contest.setup.audience() }
+
+  setup = contest.setup
+  day.readers_come_after_posting(
+    contest.run(method).visits,
+    setup.ranking(method),
+    setup.answers,
+    setup.visitors(),
+    setup.best(),
+    day_length,
+  )
+}
+
 // Ranking methods never see hidden quality. Give the answers any other qualities, and a method
 // shows each visitor the very same page, until some visitor has reacted differently.
 pub proof fn quality_is_hidden(one: Contest, other: Contest, method: Method, now: Int) {

@@ -34,12 +34,17 @@ pub fn Visitor.opinion(self, answer: AnswerId, quality: Quality) -> Reaction {
 // Returns a day's visitors. A seed gives people with the same tastes, whatever their patience is.
 pub fn gather(seed: Int, patience: Patience) -> List<Visitor> {
   claim result.size == day_length
+  claim if patience == 100 {
+    every visitor in result { visitor.depth == answer_count }
+  }
 
   var rng = random.new(seed)
   List.filled_by(day_length, _ => draw_visitor(edit rng, patience))
 }
 
 fn draw_visitor(edit rng: random.Rng, patience: Patience) -> Visitor {
+  claim if patience == 100 { result.depth == answer_count }
+
   var visitor = Visitor { depth: answer_count, standards: [none; answer_count] }
   for answer in 0..answer_count {
     would_vote = rng.below(100) < voting_chance

@@ -162,3 +162,25 @@ pub proof fn answer_appears_when_posted(
   prove found == [found[0], found[1], found[2], found[3], found[4]]
   prove posted.count(tally => tally.answer == id) == Int(answers[id].posted <= now)
 }
+
+// Only those who come once an answer is posted can read it, and they all do if nobody gives up.
+pub proof fn readers_come_after_posting(
+  visits: [Visit],
+  ranking: Ranking,
+  answers: Answers,
+  crowd: [Visitor],
+  id: AnswerId,
+  now: Int,
+) {
+  require is_day(visits, ranking, answers, crowd) and 0 <= now <= visits.size
+
+  spec readers = visits[..now].count(visit => visit.reached(id))
+  spec comers = max(now - answers[id].posted, 0)
+  claim readers <= comers
+  claim if (every visitor in crowd { visitor.depth == answer_count }) { readers == comers }
+
+  if now > 0 {
+    readers_come_after_posting(visits, ranking, answers, crowd, id, now - 1)
+    answer_appears_when_posted(visits, ranking, answers, crowd, id, now - 1)
+  }
+}
