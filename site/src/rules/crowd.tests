@@ -33,3 +33,46 @@ test "half of an answer's readers vote, and its quality is the share who vote up
   expect not gather(7, 40).any(visitor => visitor.opinion(0, 0) == :upvoted)
   expect not gather(7, 40).any(visitor => visitor.opinion(0, 100) == :downvoted)
 }
+
+// With 96,000 visitors, half a percent is over three standard errors.
+fn has_odds(visitors: [Visitor], percent: F64, test: fn(Visitor) -> Bool) -> Bool {
+  (F64(visitors.count(test)) * 100.0 / F64(visitors.size) - percent).abs() < 0.5
+}
+
+fn hundred_crowds(patience: Patience) -> List<Visitor> {
+  var visitors = List<Visitor>()
+  for seed in 1..=100 { visitors.append(gather(seed, patience)) }
+  visitors
+}
+
+test "the same share go on after every answer, all the way down the page" {
+  patience = each(Patience(5), Patience(40), Patience(95))
+  visitors = hundred_crowds(patience)
+  var percent = 100.0
+  for depth in 1..=answer_count {
+    expect has_odds(visitors, percent, visitor => visitor.depth >= depth)
+    percent *= F64(patience) / 100.0
+  }
+}
+
+test "every answer has the same odds, whether its readers are patient or like another answer" {
+  visitors = hundred_crowds(50)
+  for answer in 0..answer_count {
+    expect has_odds(visitors, 50.0, visitor => visitor.opinion(answer, 0) == :read)
+    for quality in [10, 40, 65, 92] {
+      upvoters = F64(quality) / 2.0
+      expect has_odds(visitors, upvoters, visitor => visitor.opinion(answer, quality) == :upvoted)
+    }
+
+    // A quarter vote up a middling answer, and half go past the top.
+    expect has_odds(visitors, 12.5, visitor => {
+      visitor.opinion(answer, 50) == :upvoted and visitor.depth > 1
+    })
+
+    for other in 0..answer {
+      expect has_odds(visitors, 6.25, visitor => {
+        visitor.opinion(answer, 50) == :upvoted and visitor.opinion(other, 50) == :upvoted
+      })
+    }
+  }
+}
