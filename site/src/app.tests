@@ -1,5 +1,5 @@
 import test_tabs { css, open_tab, wait }
-import ./chapters/helpers { counts, open_revealed, verdict }
+import ./chapters/helpers { counts, open_on_phone, open_revealed, verdict }
 
 with test_tabs
 
@@ -35,6 +35,40 @@ test "nothing spills out of its box when the figures are at their longest, in ei
     for box in ["html", "section", ".panel", ".answer", ".seat", "#visitor li", ".data-table"] {
       expect not tab.overflows_horizontally(css(box))
     }
+  }
+}
+
+const sliders = [
+  "Time of day",
+  "When Ah Fei answers",
+  "When Little Bao answers",
+  "When Teacher Chen answers",
+  "When Auntie Ding answers",
+  "When Ermao answers",
+  "Readers who go on to the next answer",
+  "Readers in a newcomer’s trial",
+  "Visitor to follow",
+]
+
+test "a finger that scrolls from any slider changes nothing, and a tap there still moves it" {
+  set_time_limit(120s)
+  tab = open_on_phone()
+  expect tab.count(css("input[type=range]")) == sliders.size
+  for slider in sliders {
+    tab.focus(slider)
+    (box, shown, held) = (tab.bounding_box(slider), tab.texts(css("main")), tab.value(slider))
+    for share in [0.35, 0.9] {
+      tab.finger_down(slider, box.width * share, box.height / 2.0)
+      tab.finger_move(slider, box.width * share + 4.0, -60.0)
+      tab.finger_up()
+      wait(1s)
+      expect tab.texts(css("main")) == shown and tab.value(slider) == held
+    }
+
+    tab.finger_down(slider, box.width * 0.9, box.height / 2.0)
+    tab.finger_up()
+    wait(1s)
+    expect tab.texts(css("main")) != shown and tab.value(slider) != held
   }
 }
 

@@ -1,9 +1,19 @@
-import test_tabs { BrowserTab, css, open_tab }
+import test_tabs { BrowserTab, css, open_blank_tab, open_tab }
 
 // Opens the page, and gets past its first chapter.
 pub fn open_revealed(address: Str = "/") -> BrowserTab {
   tab = open_tab(address)
   tab.click("Reveal their hidden quality")
+  tab
+}
+
+// The same, on a small touch screen.
+pub fn open_on_phone() -> BrowserTab {
+  tab = open_blank_tab()
+  tab.add_touch_screen()
+  tab.resize(390, 700)
+  tab.visit("/")
+  tab.tap("Reveal their hidden quality")
   tab
 }
 

@@ -1,5 +1,5 @@
-import test_tabs { css, open_blank_tab }
-import ./helpers { counts, open_revealed, verdict }
+import test_tabs { css }
+import ./helpers { counts, open_on_phone, open_revealed, verdict }
 
 with test_tabs
 
@@ -62,11 +62,7 @@ test "experiments leave the story's own day alone" {
 }
 
 test "on a phone, a finger can drag an arrival while the verdict is in view" {
-  tab = open_blank_tab()
-  tab.add_touch_screen()
-  tab.resize(390, 700)
-  tab.visit("/")
-  tab.tap("Reveal their hidden quality")
+  tab = open_on_phone()
   tab.focus("When Auntie Ding answers")
   track = css(".arrival.best .track")
   width = tab.bounding_box(track).width
@@ -80,11 +76,7 @@ test "on a phone, a finger can drag an arrival while the verdict is in view" {
 }
 
 test "on a phone, scrolling with a finger on an arrival's track leaves the day alone" {
-  tab = open_blank_tab()
-  tab.add_touch_screen()
-  tab.resize(390, 700)
-  tab.visit("/")
-  tab.tap("Reveal their hidden quality")
+  tab = open_on_phone()
   tab.focus("When Auntie Ding answers")
   track = css(".arrival.best .track")
   before = tab.bounding_box(track)
