@@ -54,12 +54,14 @@ test "a finger that scrolls from any slider changes nothing, and a tap there sti
   set_time_limit(120s)
   tab = open_on_phone()
   expect tab.count(css("input[type=range]")) == sliders.size
+  expect sliders.map(slider => tab.value(slider))
+    == ["0", "0", "40", "120", "300", "600", "40", "30", "309"]
   for slider in sliders {
     tab.focus(slider)
     (box, shown, held) = (tab.bounding_box(slider), tab.texts(css("main")), tab.value(slider))
-    for share in [0.35, 0.9] {
+    for (share, distance) in [(0.35, -70.0), (0.9, 70.0)] {
       tab.finger_down(slider, box.width * share, box.height / 2.0)
-      tab.finger_move(slider, box.width * share + 4.0, -60.0)
+      tab.finger_move(slider, box.width * share + 4.0, box.height / 2.0 + distance)
       tab.finger_up()
       wait(1s)
       expect tab.texts(css("main")) == shown and tab.value(slider) == held

@@ -7,7 +7,7 @@ small { color: var(--muted-foreground); font-size: 0.8rem }
 
 .controls { display: flex; flex-wrap: wrap; align-items: center; gap: 0.6rem }
 .controls .primary { min-width: 8rem }
-.controls input { flex: 1 1 14rem }
+.controls :global(input) { flex: 1 1 14rem }
 
 .stage {
   --seat-height: 4rem;

@@ -4,6 +4,7 @@ import messages
 import ../parts/cast { Badge, Votes }
 import ../parts/chapter { Heading }
 import ../parts/format
+import ../parts/slider { Slider }
 import ../rules/day { Visit }
 import ../rules/story
 import ../rules/tally { Tally, day_length }
@@ -84,14 +85,13 @@ view Controls() {
     <button disabled={playback.is_over} on.click={playback.pause_at(playback.minute + 1)}>
       <Icon name={icons.step_forward}/>{say(:step)}
     </button>
-    <input
-      type="range"
+    <Slider
       min="0"
       max={playback.last_minute}
       aria-label={say(:time_of_day)}
       aria-valuetext={format.clock(playback.minute)}
-      value={playback.minute}
-      on.input={playback.pause_at(value)}
+      position={playback.minute}
+      on.slide={playback.pause_at(value)}
     />
   </div>
 }

@@ -11,7 +11,7 @@
 }
 
 /* The slider overhangs by half a thumb, so that the thumb's center spans just the day. */
-input {
+.track :global(input) {
   position: absolute;
   left: -1rem;
   width: calc(100% + 2rem);
@@ -25,14 +25,14 @@ input {
   touch-action: pan-y;
 }
 
-input::-webkit-slider-thumb { width: 2rem; height: 1.75rem; appearance: none }
-input::-moz-range-thumb { width: 2rem; height: 1.75rem; border: 0 }
+.track :global(input)::-webkit-slider-thumb { width: 2rem; height: 1.75rem; appearance: none }
+.track :global(input)::-moz-range-thumb { width: 2rem; height: 1.75rem; border: 0 }
 
 .lifetime { position: absolute; top: calc(50% - 2px); right: 0; height: 4px; border-radius: 2px; background: var(--color); pointer-events: none }
 .knob { position: absolute; top: 50%; display: flex; align-items: center; color: var(--color); translate: -50% -50% }
 .knob :global(svg) { flex: none; stroke-width: 3; background: var(--card) }
 .best .knob :global(svg) { background: var(--gold-wash) }
-input:is(:hover, :focus-visible) + .lifetime :global(.initial) { outline: 2px solid var(--foreground); outline-offset: 1px }
+.track :global(input):is(:hover, :focus-visible) + .lifetime :global(.initial) { outline: 2px solid var(--foreground); outline-offset: 1px }
 
 @media (max-width: 52rem) {
   .arrival { padding-block: 0.2rem }

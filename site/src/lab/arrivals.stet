@@ -3,6 +3,7 @@ import icons { Icon }
 import messages
 import ../parts/cast { Badge }
 import ../parts/format
+import ../parts/slider { Slider }
 import ../rules/tally { AnswerId, answer_count, day_length }
 import ./state
 
@@ -31,15 +32,14 @@ view Arrival(answer: AnswerId) {
       <b>{cast.name(answer)}</b><small>{say(:quality(state.setup.answers[answer].quality))}</small>
     </span>
     <div class="track">
-      <input
-        type="range"
+      <Slider
         min="0"
         max={day_length}
         step="10"
         aria-label={say(:arrival_of(cast.name(answer)))}
         aria-valuetext={@time}
-        value={@posted}
-        on.input={state.move_arrival(answer, value)}
+        position={@posted}
+        on.slide={state.move_arrival(answer, value)}
       />
       <div class="lifetime" style.left="{format.share_of_day(@posted)}%">
         <span class="knob">

@@ -1,6 +1,7 @@
 // The settings other than the arrival times.
 import icons { Icon }
 import messages
+import ../parts/slider { Slider }
 import ../rules/contest { Setup }
 import ./state
 
@@ -17,26 +18,24 @@ pub view Settings() {
   <div class="settings">
     <label>
       <span>{say(:patience)}<b>"{state.setup.patience}%"</b></span>
-      <input
-        type="range"
+      <Slider
         min="0"
         max="100"
         step="5"
         aria-label={say(:patience)}
-        value={state.setup.patience}
-        on.input={state.load(Setup { ..state.setup, patience: value })}
+        position={state.setup.patience}
+        on.slide={state.load(Setup { ..state.setup, patience: value })}
       />
     </label>
     <label>
       <span>{say(:trial_length)}<b>"{state.setup.trial_length}"</b></span>
-      <input
-        type="range"
+      <Slider
         min="0"
         max="200"
         step="5"
         aria-label={say(:trial_length)}
-        value={state.setup.trial_length}
-        on.input={state.load(Setup { ..state.setup, trial_length: value })}
+        position={state.setup.trial_length}
+        on.slide={state.load(Setup { ..state.setup, trial_length: value })}
       />
     </label>
     <div class="row">

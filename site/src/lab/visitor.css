@@ -2,7 +2,7 @@ header { display: flex; flex-wrap: wrap; align-items: center; gap: 0.75rem 2.25r
 header > :first-child { flex: 3 1 30rem }
 header p { font-size: 0.9rem }
 .chooser { display: flex; flex: 1 1 16rem; align-items: center; gap: 0.5rem }
-.chooser input { flex: 1; min-width: 0 }
+.chooser :global(input) { flex: 1; min-width: 0 }
 
 .pages { display: grid; grid-template-columns: repeat(auto-fit, minmax(min(19rem, 100%), 1fr)); gap: 1rem 1.5rem }
 ol { display: grid; gap: 0.3rem; padding: 0 }

@@ -5,6 +5,7 @@ import ../parts/beads { Bead }
 import ../parts/cast { Badge }
 import ../parts/format
 import ../parts/methods
+import ../parts/slider { Slider }
 import ../rules/day { Visit }
 import ../rules/ranking { Method }
 import ../rules/tally { Tally, day_length }
@@ -49,13 +50,13 @@ view Chooser(edit minute: Int) {
     <button class="icon" aria-label={say(:earlier)} disabled={@minute == 0} on.click={@minute -= 1}>
       <Icon name={icons.chevron_left}/>
     </button>
-    <input
-      type="range"
+    <Slider
       min="0"
       max={day_length - 1}
       aria-label={say(:choose)}
       aria-valuetext={format.clock(@minute)}
-      value={edit @minute}
+      position={@minute}
+      on.slide={@minute = value}
     />
     <button
       class="icon"
