@@ -16,6 +16,12 @@ It's written in Stet, whose pages are experimental, and it has been tried only i
     stet prove
     stet release        # writes site/dist, to be served at the top of any static site
 
+## Questions for the owner
+
+- **Should a damaged link say so?** One that can't be read opens the story's own day, with no warning. One that has lost its last digit or two still reads, and opens another day: `/?day=279-40-30-0-40-120-300-60` posts Ermao at 09:00 in place of 18:00, and cautious approval's count falls from 521 to 251. A notice would cover the first case. The second needs a new form of link.
+- **Should a reload keep the reader's ranking?** It keeps her day, but forgets her ranking and chapter 4's results, and hides the later chapters until she reveals the qualities again. Someone who opens a shared link also starts at chapter 1, with no hint that another day is waiting in chapter 3.
+- **Should the page open in Chinese?** On a static site, `/` opens in English even in a Chinese browser, until the reader switches or follows a link with `lang=zh`.
+
 ## The rules it keeps
 
 These hold for any arrival times, qualities, settings and crowd.
@@ -30,6 +36,7 @@ These hold for any arrival times, qualities, settings and crowd.
 It's also proved that:
 
 - a page has every answer posted so far, once each, in its method's order, including its ties and the queue for trials (ranking.stet, day.stet)
+- no method's count is above the number of visitors who come once the best answer is posted, and each count equals that number if nobody gives up (contest.stet)
 - the day in chapters 1 and 2 is played by the same rules, under raw score (story.stet)
 - each of the other crowds gets a real contest that differs only in its visitors, and the wins, ties and averages follow from those counts (series.stet)
 - a link's text reads back as the day that it was written for, and can't change the qualities (link.stet)
@@ -39,9 +46,9 @@ The proofs stop at the views, and they take the crowd and the formula for cautio
 
 - that cautious approval is Wilson's lower bound, which is tried on every count of votes that a day can bring
 - that a crowd has the stated odds, so that an answer's share of upvotes follows its quality
-- the marks for your ranking, and the number of visitors who come after the best answer
+- the marks for your ranking
 - that the page gives the rules your day, keeps it in the address, tries 100 crowds, and forgets them when the day changes
-- all that's on the screen, including the verdict's wording and margin, the drawings, the narration and the chapters that stay hidden
+- all that's on the screen, including the verdict's wording, margin and advice, the drawings, the narration and the chapters that stay hidden
 
 The tests also compare whole contests with a plain model. No rule is left to a check at run time.
 
@@ -50,15 +57,19 @@ The Chinese text hasn't been read by a native speaker, or looked at in a Chinese
 ## Choices where the brief was silent
 
 - An answer was *shown* to a visitor if they read as far as it. It needn't have been on top. If no method showed the best answer to anyone, none is crowned. In chapter 4 such a crowd is neither a win nor a tie, though its zeros count in the averages.
+- When there's no winner, the verdict advises posting the best answer earlier if it missed everyone, and otherwise more patient readers.
+- Chapter 2's cards show the votes and the order that each visitor left behind. Chapter 3's "One visitor, three pages" shows those that the visitor found.
 - Quality is the chance that a voter votes up. Half of an answer's readers vote, and by default four in ten go on to the next answer.
 - Cautious approval is the lower end of Wilson's 95% interval, to the nearest millionth.
 - A trial lasts until 30 people, by default, have read the newcomer, and cautious approval then ranks it. Several newcomers queue at the top, the earliest first.
 - Any tie goes to the earlier answer. Of answers posted in the same minute, the earlier letter goes first, in a tie and in the queue for trials.
 - The story's crowd, no. 279, was picked by hand because it gives the worst answer two lucky upvotes. Its counts (112, 521 and 638) are near the averages of the next hundred crowds (98, 482 and 631).
-- The later chapters stay hidden until you've ranked, even after a reload or from a shared link. A damaged link opens the story's own day.
+- The later chapters stay hidden until you've ranked, even after a reload or from a shared link.
+- A link that can't be read opens the story's own day.
+- On a touch screen, a tap or a sideways drag moves a slider, and scrolling over one doesn't.
 
 ## The code
 
 In site/src, rules/ has the simulation, with no vars or views. chapters/ has the page's sections, lab/ has the pieces of chapter 3, and parts/ has what they share. Each file's words are in a table at its top, and site/catalogs/zh.json translates them.
 
-It uses Stet's look, sortable, data_table, toasts, icons and messages. It leaves out tabs, since the chapters are read in order and the methods have to be seen side by side, and avatar, since that chooses its own color and an author's has to match their line in the charts.
+It uses Stet's look, sortable, data_table, toasts, icons and messages. It leaves out tabs, since the chapters are read in order and the methods have to be seen side by side, avatar, since that chooses its own color and an author's has to match their line in the charts, and range_slider, which has two thumbs.
