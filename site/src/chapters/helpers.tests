@@ -21,3 +21,9 @@ pub fn open_on_phone() -> BrowserTab {
 pub fn counts(tab: BrowserTab) -> List<Text> { tab.texts(css(".count b")) }
 
 pub fn verdict(tab: BrowserTab) -> Text { tab.texts(css(".verdict h3, .verdict p")).join(" ") }
+
+// What the first screen says about the link, or "" if it says nothing.
+pub fn notice(tab: BrowserTab) -> Text { tab.texts(css("#notice p")).join(" ") }
+
+pub const damaged_notice =
+  "This link is damaged, so what you see is the story’s own day, not the one that was sent."
