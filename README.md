@@ -18,9 +18,13 @@ It's written in Stet, whose pages are experimental, and it has been tried only i
 
 ## Questions for the owner
 
-- **Should a damaged link say so?** One that can't be read opens the story's own day, with no warning. One that has lost its last digit or two still reads, and opens another day: `/?day=279-40-30-0-40-120-300-60` posts Ermao at 09:00 in place of 18:00, and cautious approval's count falls from 521 to 251. A notice would cover the first case. The second needs a new form of link.
 - **Should a reload keep the reader's ranking?** It keeps her day, but forgets her ranking and chapter 4's results, and hides the later chapters until she reveals the qualities again. Someone who opens a shared link also starts at chapter 1, with no hint that another day is waiting in chapter 3.
 - **Should the page open in Chinese?** On a static site, `/` opens in English even in a Chinese browser, until the reader switches or follows a link with `lang=zh`.
+
+## Opening a link
+
+- A `day` that can't be read, even an empty one, opens the story's own day, and the first screen says that the link is damaged. That notice stays until the reader changes the day, and doesn't come back if she undoes the change.
+- **A link that has lost only a digit or two may still spell a day, and nothing can tell.** It opens the day that it spells: `/?day=279-40-30-0-40-120-300-60` posts Ermao at 09:00 in place of 18:00, and cautious approval's count falls from 521 to 251.
 
 ## The rules it keeps
 
@@ -40,6 +44,7 @@ It's also proved that:
 - the day in chapters 1 and 2 is played by the same rules, under raw score (story.stet)
 - each of the other crowds gets a real contest that differs only in its visitors, and the wins, ties and averages follow from those counts (series.stet)
 - a link's text reads back as the day that it was written for, and can't change the qualities (link.stet)
+- an address's `day` either opens the very day that it spells, or spells none and is marked as damaged. The mark goes only with the story's own day, and lasts just until the day changes (link.stet). Showing it as a notice is only tested.
 - running a contest and reading a link never panic. `stet prove` still lists `Tally.after` as assumed to return, since a count could overflow in principle, but none does in a contest.
 
 The proofs stop at the views, and they take the crowd and the formula for cautious approval as given. These are only tested:
@@ -65,7 +70,6 @@ The Chinese text hasn't been read by a native speaker, or looked at in a Chinese
 - Any tie goes to the earlier answer. Of answers posted in the same minute, the earlier letter goes first, in a tie and in the queue for trials.
 - The story's crowd, no. 279, was picked by hand because it gives the worst answer two lucky upvotes. Its counts (112, 521 and 638) are near the averages of the next hundred crowds (98, 482 and 631).
 - The later chapters stay hidden until you've ranked, even after a reload or from a shared link.
-- A link that can't be read opens the story's own day.
 - On a touch screen, a tap or a sideways drag moves a slider, and scrolling over one doesn't.
 
 ## The code

@@ -68,6 +68,7 @@
   "site/src/chapters/luck.Say.ties: Tied first": "并列第一",
   "site/src/chapters/luck.Say.title: Was it just luck?": "会不会只是运气？",
   "site/src/chapters/luck.Say.wins: Won": "获胜",
+  "site/src/chapters/notice.Say.damaged: This link is damaged, so what you see is the story’s own day, not the one that was sent.": "这个链接已损坏，所以你看到的是故事里原本的那一天，不是对方分享的那一天。",
   "site/src/chapters/replay.Say.lead: Drag Auntie Ding’s arrival, or anyone’s. No method is told that her answer is the best. Of the visitors who come after she posts it, how many get to read it?": "拖动丁阿姨或其他人的发布时间。没有哪种方法知道她的回答最好。在她发布之后到来的访客里，有多少人能读到它？",
   "site/src/chapters/replay.Say.out_of: of {count}": "/ {count}",
   "site/src/chapters/replay.Say.reached: reached the best answer": "人读到了最佳回答",

@@ -4,6 +4,7 @@ import messages
 import ./chapters/closing { Closing }
 import ./chapters/guess { Guess }
 import ./chapters/luck { Luck }
+import ./chapters/notice { Notice }
 import ./chapters/playback
 import ./chapters/replay { Replay }
 import ./chapters/watch { Watch }
@@ -25,6 +26,7 @@ view Page() at "/" {
         <LanguageLink/>
         <h1>{say(:title)}</h1>
         <p>{say(:lead)}</p>
+        <Notice/>
         <Steamers/>
       </header>
       <Guess on.next={start_watching()}/>

@@ -1,6 +1,6 @@
 // What the page does with the address that it's opened at.
-import test_tabs { BrowserTab, css, open_tab }
-import ./chapters/helpers { damaged_notice, notice, open_revealed }
+import test_tabs { BrowserTab, css, open_blank_tab, open_tab, wait }
+import ./chapters/helpers { counts, damaged_notice, notice, open_on_phone, open_revealed }
 import ./parts/format
 import ./rules/contest { Setup }
 import ./rules/link
@@ -48,11 +48,72 @@ fn shows_day(tab: BrowserTab, setup: Setup) -> Bool {
 
 test "whatever befalls a link, the page shows the day that it spells or says that it's damaged" {
   set_time_limit(120s)
+  tab = open_blank_tab()
   for (written, text) in shortened_days().map(day => (day, day)) + lengthened_days {
     spelled = link.parse(text)
-    tab = open_revealed("/?day={written}")
+    tab.visit("/?day={written}")
+    tab.click("Reveal their hidden quality")
     expect shows_day(tab, spelled else story.setup)
     expect notice(tab) == if spelled is none { damaged_notice } else { "" }
-    tab.close()
   }
+}
+
+test "a damaged link says so until the reader changes the day" {
+  tab = open_tab(
+    each(
+      "/?day=279-40-200-0-10-20-40",
+      "/?day=279-101-30-0-40-120-300-600",
+      "/?day=279-0-30-0-40-120-300-600%E3%80%82",
+      "/?day=",
+      "/?day",
+    )
+  )
+  expect notice(tab) == damaged_notice
+  tab.click("Reveal their hidden quality")
+  expect notice(tab) == damaged_notice
+  expect tab.texts(css(".count > span")) == ["112 of 660", "521 of 660", "638 of 660"]
+  tab.click("Nobody scrolls")
+  expect notice(tab) == ""
+  expect tab.texts(css(".count > span")) == ["0 of 660", "0 of 660", "630 of 660"]
+}
+
+test "what leaves the day as it is leaves the notice too, and so does a reload" {
+  tab = open_revealed("/?day=279")
+  tab.click("The day you watched")
+  tab.click("Next visitor")
+  tab.click("Later visitor")
+  wait(1s)
+  expect notice(tab) == damaged_notice and tab.address() == "/?day=279"
+  tab.reload()
+  expect notice(tab) == damaged_notice
+}
+
+test "any change ends the notice for good, even one that's undone at once" {
+  tab = open_revealed("/?day=279")
+  match each(0..4) {
+    0 => tab.type("When Ermao answers", "0")
+    1 => tab.type("Readers who go on to the next answer", "45")
+    2 => tab.type("Readers in a newcomer’s trial", "35")
+    else => tab.click("Bring in another crowd")
+  }
+
+  expect notice(tab) == ""
+  tab.click("The day you watched")
+  expect notice(tab) == "" and counts(tab) == ["112", "521", "638"]
+  wait(1s)
+  expect tab.address() == "/?day=279-40-30-0-40-120-300-600"
+  tab.reload()
+  expect notice(tab) == ""
+}
+
+test "a slider stays under the finger when its drag ends the notice" {
+  tab = open_on_phone("/?day=279")
+  tab.focus("When Auntie Ding answers")
+  track = css(".arrival.best .track")
+  before = tab.bounding_box(track)
+  tab.finger_down(track, before.width * 300.0 / 960.0, 14.0)
+  expect notice(tab) == damaged_notice
+  tab.finger_move(track, before.width * 0.5, 14.0)
+  tab.finger_move(track, before.width * 0.75, 14.0)
+  expect notice(tab) == "" and (tab.bounding_box(track).y - before.y).abs() < 1.0
 }

@@ -8,11 +8,11 @@ pub fn open_revealed(address: Str = "/") -> BrowserTab {
 }
 
 // The same, on a small touch screen.
-pub fn open_on_phone() -> BrowserTab {
+pub fn open_on_phone(address: Str = "/") -> BrowserTab {
   tab = open_blank_tab()
   tab.add_touch_screen()
   tab.resize(390, 700)
-  tab.visit("/")
+  tab.visit(address)
   tab.tap("Reveal their hidden quality")
   tab
 }

@@ -41,6 +41,40 @@ pub fn parse(text: Str) -> Setup? {
   }
 }
 
+// The day on the page, and whether it's only standing in for a link that can't be read.
+pub type OpenDay { pub readonly setup: Setup, pub readonly is_link_damaged: Bool }
+  // The notice of a damaged link says that this is the story's own day.
+  claim if @is_link_damaged { @setup == story.setup }
+
+// `day` is none if the address has no day, which isn't the same as an empty one.
+pub fn OpenDay.new(day: Str?) -> OpenDay {
+  claim if day is none { result.setup == story.setup and not result.is_link_damaged }
+
+  // A link that spells a day opens it, and is never called damaged.
+  claim every setup: Setup {
+    if day is some(text) and spells(text, setup) and has_story_qualities(setup) {
+      result.setup == setup and not result.is_link_damaged
+    }
+  }
+
+  // No other day passes for the sender's.
+  claim if day is some(text) { result.is_link_damaged or spells(text, result.setup) }
+  claim never panics
+
+  text = day else return OpenDay { setup: story.setup, is_link_damaged: false }
+  setup = parse(text) else return OpenDay { setup: story.setup, is_link_damaged: true }
+  OpenDay { setup, is_link_damaged: false }
+}
+
+pub fn OpenDay.change(edit self, next: Setup) {
+  claim @setup == next
+
+  // The link counts as damaged until the day really changes, and never again after that.
+  claim @is_link_damaged == (old @is_link_damaged and next == old @setup)
+
+  if next != @setup { self = OpenDay { setup: next, is_link_damaged: false } }
+}
+
 // A link opens the very day that it was written for.
 pub proof fn reads_back(setup: Setup) {
   require has_story_qualities(setup)
