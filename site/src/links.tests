@@ -117,3 +117,7 @@ test "a slider stays under the finger when its drag ends the notice" {
   tab.finger_move(track, before.width * 0.75, 14.0)
   expect notice(tab) == "" and (tab.bounding_box(track).y - before.y).abs() < 1.0
 }
+
+test "/index.html opens as / does" {
+  expect open_tab("/index.html").texts(css("body")) == open_tab("/").texts(css("body"))
+}
