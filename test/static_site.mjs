@@ -1,0 +1,34 @@
+#!/usr/bin/env node
+// The built site as a static host serves it. A page test's server is cleverer than that.
+import { ok } from "node:assert";
+import { readdir } from "node:fs/promises";
+import { withBrowser } from "./support/browser.mjs";
+
+const sharedDay = "279-40-200-0-10-20-40-30";
+const [english, chinese] = ["The First Answer Wins", "先答者胜"];
+
+const heading = "document.querySelector('h1').textContent";
+const counts = "[...document.querySelectorAll('.count b')].map((count) => count.textContent)";
+const day = "new URLSearchParams(location.search).get('day')";
+
+// Every document that the build writes opens the page by its own name. It keeps that name, since
+// some hosts have nothing at /.
+async function checkDocuments(openTab) {
+  const documents = (await readdir(process.env.SITE)).filter((name) => name.endsWith(".html"));
+  ok(documents.includes("index.html"));
+  for (const path of ["/", ...documents.map((name) => `/${name}`)]) {
+    const tab = await openTab("en-US");
+    await tab.visit(`${path}?day=${sharedDay}&lang=zh`);
+    await tab.expect(heading, chinese);
+    await tab.click("#guess button.primary");
+    await tab.expect(counts, ["180", "692", "485"]);
+    await tab.click("header a[lang]");
+    await tab.expect(heading, english);
+    await tab.click(".settings button");
+    await tab.expect(`[location.pathname, ${day}]`, [path, "280-40-200-0-10-20-40-30"]);
+  }
+}
+
+await withBrowser(async (openTab) => {
+  await checkDocuments(openTab);
+});
