@@ -13,6 +13,7 @@ It's written in Stet, whose pages are experimental, and it has been tried only i
 
     stet run --watch    # serves it on port 8080
     stet test           # needs Node 22.15 or later, and Chromium
+    stet test --scripts # also opens the built site as plain files
     stet prove
     stet release        # writes site/dist, to be served at the top of any static site
 
@@ -23,6 +24,7 @@ It's written in Stet, whose pages are experimental, and it has been tried only i
 
 ## Opening a link
 
+- `/index.html` opens just what `/` does, with any `day` and `lang`, and `/index.zh.html` opens the Chinese page. The address and a copied link keep that path.
 - A `day` that can't be read, even an empty one, opens the story's own day, and the first screen says that the link is damaged. That notice stays until the reader changes the day, and doesn't come back if she undoes the change.
 - **A link that has lost only a digit or two may still spell a day, and nothing can tell.** It opens the day that it spells: `/?day=279-40-30-0-40-120-300-60` posts Ermao at 09:00 in place of 18:00, and cautious approval's count falls from 521 to 251.
 

@@ -18,7 +18,14 @@ table Say | text: Literal? {
 
 Say is translated
 
-view Page() at "/" {
+view Page() at "/" { <Story/> }
+
+// A static host also serves each document by its file's name. Links within the page change only the
+// query, since a new path would start the view over, and some hosts have nothing at "/".
+view EnglishFile() at "/index.html" { <Story/> }
+view ChineseFile() at "/index.zh.html" { <Story/> }
+
+view Story() {
   <title>{say(:title)}</title>
   <main>
     <div class="opening">

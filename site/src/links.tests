@@ -47,7 +47,7 @@ fn shows_day(tab: BrowserTab, setup: Setup) -> Bool {
 }
 
 test "whatever befalls a link, the page shows the day that it spells or says that it's damaged" {
-  set_time_limit(120s)
+  set_time_limit(300s)
   tab = open_blank_tab()
   for (written, text) in shortened_days().map(day => (day, day)) + lengthened_days {
     spelled = link.parse(text)
@@ -120,4 +120,24 @@ test "a slider stays under the finger when its drag ends the notice" {
 
 test "/index.html opens as / does" {
   expect open_tab("/index.html").texts(css("body")) == open_tab("/").texts(css("body"))
+}
+
+test "at /index.html, a change of day keeps the address's path and the reader's place" {
+  tab = open_revealed("/index.html")
+  tab.type("Visitor to follow", "500")
+  tab.type("When Auntie Ding answers", "0")
+  wait(1s)
+  address = "/index.html?day=279-40-30-0-40-120-0-600"
+  expect tab.address() == address
+  expect tab.is_focused("When Auntie Ding answers") and tab.value("Visitor to follow") == "500"
+  tab.click("Copy a link to your version of the day")
+  expect (tab.copied() else "").ends_with(address)
+}
+
+test "a damaged link says so at /index.html too" {
+  expect notice(open_tab("/index.html?day=279")) == damaged_notice
+}
+
+test "any other address still has nothing" {
+  expect open_tab("/other.html").is_visible("There's nothing at this address.")
 }

@@ -8,7 +8,7 @@ import { join } from "node:path";
 import { setTimeout as sleep } from "node:timers/promises";
 import { isDeepStrictEqual } from "node:util";
 
-const { SITE, PORT, CHROME, CHROME_PATH } = process.env;
+const { SITE, CHROME, CHROME_PATH } = process.env;
 
 async function serveFile(request, response) {
   const path = new URL(request.url, "http://site").pathname.replace(/\/$/, "/index.html");
@@ -37,7 +37,7 @@ function connect(chromium) {
 }
 
 // Opens a tab in a browser that has never seen the site.
-async function openTab(send, languages) {
+async function openTab(send, origin, languages) {
   const { browserContextId } = await send("Target.createBrowserContext");
   const { targetId } = await send("Target.createTarget", { url: "about:blank", browserContextId });
   const { sessionId } = await send("Target.attachToTarget", { targetId, flatten: true });
@@ -64,7 +64,7 @@ async function openTab(send, languages) {
 
   return {
     expect,
-    visit: (address) => load("Page.navigate", { url: `http://127.0.0.1:${PORT}${address}` }),
+    visit: (address) => load("Page.navigate", { url: origin + address }),
     reload: () => load("Page.reload"),
     click: (selector) => run(`document.querySelector("${selector}").click()`),
   };
@@ -72,7 +72,9 @@ async function openTab(send, languages) {
 
 // Runs `steps`, which opens each tab by giving a browser's languages, such as "fr,en".
 export async function withBrowser(steps) {
-  const server = createServer(serveFile).listen(PORT, "127.0.0.1");
+  const server = createServer(serveFile).listen(0, "127.0.0.1");
+  await once(server, "listening");
+  const origin = `http://127.0.0.1:${server.address().port}`;
   const profile = await mkdtemp(join(tmpdir(), "static-site-"));
   const chromium = spawn(
     CHROME ?? CHROME_PATH ?? "chromium",
@@ -83,7 +85,7 @@ export async function withBrowser(steps) {
   const send = connect(chromium);
   const quit = exited.then(() => Promise.reject(new Error("Chromium quit early")));
   try {
-    await Promise.race([steps((languages) => openTab(send, languages)), quit]);
+    await Promise.race([steps((languages) => openTab(send, origin, languages)), quit]);
   } finally {
     chromium.kill();
     await exited;

@@ -24,7 +24,7 @@ Say is translated
 action copy_link() {
   skip if running
 
-  if await Clipboard.write("{window.origin}{state.address()}") {
+  if await Clipboard.write("{window.origin}{window.location.pathname}{state.query()}") {
     toasts.show(say(:copied), kind: :success)
   } else {
     toasts.show(say(:not_copied), kind: :warning)

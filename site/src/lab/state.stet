@@ -18,7 +18,7 @@ pub fn move_arrival(answer: AnswerId, posted: Minute) {
   load(next)
 }
 
-pub fn address() -> Href { router.with_current_query("/?day={link.write(@setup)}") }
+pub fn query() -> Href { router.with_current_query("?day={link.write(@setup)}") }
 
 fn day_in_address() -> OpenDay { OpenDay(router.query("day")) }
 
@@ -27,5 +27,5 @@ task update_address {
 
   // Browsers limit how often an address may change, so this waits for a drag to rest.
   await sleep(300ms)
-  if day_in_address() != @day { router.replace(address()) }
+  if day_in_address() != @day { router.replace(query()) }
 }

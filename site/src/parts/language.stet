@@ -7,7 +7,7 @@ pub view LanguageLink() {
   live is_chinese = locale.language() == "zh"
   live other = if @is_chinese { "en" } else { "zh" }
 
-  <a class="button small" href={router.with_current_query("/?lang={@other}")} lang={@other}>
+  <a class="button small" href={router.with_current_query("?lang={@other}")} lang={@other}>
     <Icon name={icons.globe}/>
     if @is_chinese {
       "English"
