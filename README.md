@@ -19,12 +19,13 @@ It's written in Stet, whose pages are experimental, and it has been tried only i
 
 ## Questions for the owner
 
-- **Should a reload keep the reader's ranking?** It keeps her day, but forgets her ranking and chapter 4's results, and hides the later chapters until she reveals the qualities again. Someone who opens a shared link also starts at chapter 1, with no hint that another day is waiting in chapter 3.
 - **Should the page open in Chinese?** On a static site, `/` opens in English even in a Chinese browser, until the reader switches or follows a link with `lang=zh`.
 
 ## Opening a link
 
 - `/index.html` opens just what `/` does, with any `day` and `lang`, and `/index.zh.html` opens the Chinese page. The address and a copied link keep that path.
+- If the address holds a day other than the story's, the first screen says that it's waiting in chapter 3, until the qualities are revealed. The reader can rank as usual, or press the notice's button, which reveals the qualities and goes to chapter 3. Chapter 1 then gives no marks, and lists the answers as they were posted, even if she had moved some. For half a second after the press, the sliders ignore a finger or a mouse, so that a double tap can't change the day.
+- A reload is like opening the link. It keeps the day, but not the ranking or chapter 4's results.
 - A `day` that can't be read, even an empty one, opens the story's own day, and the first screen says that the link is damaged. That notice stays until the reader changes the day, and doesn't come back if she undoes the change.
 - **A link that has lost only a digit or two may still spell a day, and nothing can tell.** It opens the day that it spells: `/?day=279-40-30-0-40-120-300-60` posts Ermao at 09:00 in place of 18:00, and cautious approval's count falls from 521 to 251.
 
@@ -71,7 +72,7 @@ The Chinese text hasn't been read by a native speaker, or looked at in a Chinese
 - A trial lasts until 30 people, by default, have read the newcomer, and cautious approval then ranks it. Several newcomers queue at the top, the earliest first.
 - Any tie goes to the earlier answer. Of answers posted in the same minute, the earlier letter goes first, in a tie and in the queue for trials.
 - The story's crowd, no. 279, was picked by hand because it gives the worst answer two lucky upvotes. Its counts (112, 521 and 638) are near the averages of the next hundred crowds (98, 482 and 631).
-- The later chapters stay hidden until you've ranked, even after a reload or from a shared link.
+- The qualities and the later chapters stay hidden until you ask for them, even after a reload or from a shared link.
 - On a touch screen, a tap or a sideways drag moves a slider, and scrolling over one doesn't.
 
 ## The code

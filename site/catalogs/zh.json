@@ -48,8 +48,10 @@
   "site/src/chapters/closing.Say.trial_lesson: A short spell on top soon finds a good answer. Poor ones get their turn too, so long trials can cost more than they find.": "短暂置顶很快就能发现好回答。差回答也会轮到，所以试用太久可能得不偿失。",
   "site/src/chapters/closing.Say.trial_title: A trial buys the evidence": "置顶试用换来证据",
   "site/src/chapters/curtain.Say.caption: How far each visitor read": "每位访客读到了哪里",
+  "site/src/chapters/guess.Say.answers: The answers": "全部回答",
   "site/src/chapters/guess.Say.lead: It’s midnight, and 960 people have visited. Like a ranking method, you can see only their votes. Drag the answers into order, with the best on top.": "已是午夜，今天来过 960 人。和排序方法一样，你只能看到他们的投票。请拖动回答排出顺序，把最好的放在最上面。",
   "site/src/chapters/guess.Say.lead_revealed: Each answer has a hidden quality: the share of voters it would please if everyone read it. Here they are, in the order that you chose.": "每个回答都有一个隐藏的质量：假如人人都读到它，投票者中会有多大比例赞同。下面按你排的顺序揭晓。",
+  "site/src/chapters/guess.Say.lead_skipped: Each answer has a hidden quality: the share of voters it would please if everyone read it. Here they are, in the order that they were posted.": "每个回答都有一个隐藏的质量：假如人人都读到它，投票者中会有多大比例赞同。下面按发布的先后揭晓。",
   "site/src/chapters/guess.Say.marks: You got {yours} of {pairs} pairs the right way round. The site, which sorts by upvotes minus downvotes, got {raw}, and kept Ah Fei on top all day.": "两两比较共 {pairs} 组，你排对了 {yours} 组。网站按赞同数减反对数排序，排对了 {raw} 组，还让阿飞在榜首待了一整天。",
   "site/src/chapters/guess.Say.next: Watch how it happened": "看看这是怎么发生的",
   "site/src/chapters/guess.Say.posted: posted {time}": "{time} 发布",
@@ -69,6 +71,8 @@
   "site/src/chapters/luck.Say.title: Was it just luck?": "会不会只是运气？",
   "site/src/chapters/luck.Say.wins: Won": "获胜",
   "site/src/chapters/notice.Say.damaged: This link is damaged, so what you see is the story’s own day, not the one that was sent.": "这个链接已损坏，所以你看到的是故事里原本的那一天，不是对方分享的那一天。",
+  "site/src/chapters/notice.Say.skip: Go straight to chapter 3": "直接去第 3 章",
+  "site/src/chapters/notice.Say.waiting: A changed day is waiting in chapter 3. Rank the answers first, or skip ahead, which reveals their hidden quality.": "有改动过的一天在第 3 章等着你。你可以先给回答排序，也可以直接跳过去，那样会揭晓隐藏的质量。",
   "site/src/chapters/replay.Say.lead: Drag Auntie Ding’s arrival, or anyone’s. No method is told that her answer is the best. Of the visitors who come after she posts it, how many get to read it?": "拖动丁阿姨或其他人的发布时间。没有哪种方法知道她的回答最好。在她发布之后到来的访客里，有多少人能读到它？",
   "site/src/chapters/replay.Say.out_of: of {count}": "/ {count}",
   "site/src/chapters/replay.Say.reached: reached the best answer": "人读到了最佳回答",

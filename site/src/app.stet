@@ -27,13 +27,13 @@ view ChineseFile() at "/index.zh.html" { <Story/> }
 
 view Story() {
   <title>{say(:title)}</title>
-  <main>
+  <main class.skipping={skip_to_replay.running}>
     <div class="opening">
       <header>
         <LanguageLink/>
         <h1>{say(:title)}</h1>
         <p>{say(:lead)}</p>
-        <Notice/>
+        <Notice on.skip={skip_to_replay()}/>
         <Steamers/>
       </header>
       <Guess on.next={start_watching()}/>
@@ -50,4 +50,15 @@ view Story() {
 fn start_watching() {
   Window.scroll_to("watch")
   playback.play()
+}
+
+action skip_to_replay() {
+  skip if running
+
+  guess.skip()
+  Window.focus("replay")
+  Window.scroll_to("replay")
+
+  // A slider is now where the button was, and the second half of a double tap mustn't move it.
+  await sleep(500ms)
 }

@@ -1,6 +1,8 @@
 // What the page does with the address that it's opened at.
 import test_tabs { BrowserTab, css, open_blank_tab, open_tab, wait }
-import ./chapters/helpers { counts, damaged_notice, notice, open_on_phone, open_revealed }
+import ./chapters/helpers {
+  counts, damaged_notice, notice, open_on_phone, open_revealed, waiting_notice,
+}
 import ./parts/format
 import ./rules/contest { Setup }
 import ./rules/link
@@ -52,6 +54,8 @@ test "whatever befalls a link, the page shows the day that it spells or says tha
   for (written, text) in shortened_days().map(day => (day, day)) + lengthened_days {
     spelled = link.parse(text)
     tab.visit("/?day={written}")
+    expect notice(tab) == if spelled is none { damaged_notice } else { waiting_notice }
+    expect not tab.has_text(css("body"), "%")
     tab.click("Reveal their hidden quality")
     expect shows_day(tab, spelled else story.setup)
     expect notice(tab) == if spelled is none { damaged_notice } else { "" }

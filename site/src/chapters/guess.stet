@@ -14,6 +14,8 @@ table Say                                 | text: Literal? {
   lead                                    | `It’s midnight, and 960 people have visited. Like a ranking method, you can see only their votes. Drag the answers into order, with the best on top.`
   your_ranking                            | `Your ranking`
   lead_revealed                           | `Each answer has a hidden quality: the share of voters it would please if everyone read it. Here they are, in the order that you chose.`
+  lead_skipped                            | `Each answer has a hidden quality: the share of voters it would please if everyone read it. Here they are, in the order that they were posted.`
+  answers                                 | `The answers`
   show_quality                            | `Reveal their hidden quality`
   posted(time: Text)                      | `posted {time}`
   true_place(place: Int)                  | `{place, selectordinal, =1 {The best} =5 {The worst} two {#nd best} few {#rd best} other {#th best}}`
@@ -26,29 +28,39 @@ Say is translated
 
 const most_votes = story.final_tallies.map(tally => tally.votes()).max() else 1
 
+table Stage | lead: Say {
+  ranking   | :lead
+  marked    | :lead_revealed
+  skipped   | :lead_skipped
+}
+
 var ranked = story.final_tallies
-pub var is_revealed = false
+var stage = Stage.ranking
+
+pub live is_revealed = @stage != :ranking
+
+// Reveals the qualities with no marks. Any moves that she had made weren't handed in as a ranking.
+pub fn skip() {
+  @ranked = story.final_tallies
+  @stage = :skipped
+}
 
 pub view Guess(on.next) {
   <section id="guess" class="stack">
-    <Heading
-      number={1}
-      title={say(:title)}
-      lead={say(if @is_revealed { :lead_revealed } else { :lead })}
-    />
+    <Heading number={1} title={say(:title)} lead={say(@stage.lead)}/>
     <div class="panel stack">
       <Question/>
       if @is_revealed {
-        <ol aria-label={say(:your_ranking)}>
+        <ol aria-label={say(if @stage == :marked { :your_ranking } else { :answers })}>
           for tally in @ranked { <Uncovered tally={tally}/> }
         </ol>
-        <Marks/>
+        if @stage == :marked { <Marks/> }
         <button class="primary" on.click={on.next()}>
           {say(:next)}<Icon name={icons.arrow_down}/>
         </button>
       } else {
         <Ballot/>
-        <button class="primary" on.click={@is_revealed = true}>
+        <button class="primary" on.click={@stage = :marked}>
           <Icon name={icons.eye}/>{say(:show_quality)}
         </button>
       }

@@ -27,3 +27,6 @@ pub fn notice(tab: BrowserTab) -> Text { tab.texts(css("#notice p")).join(" ") }
 
 pub const damaged_notice =
   "This link is damaged, so what you see is the story’s own day, not the one that was sent."
+
+pub const waiting_notice = "A changed day is waiting in chapter 3. "
+  + "Rank the answers first, or skip ahead, which reveals their hidden quality."

@@ -2,18 +2,33 @@
 import icons { Icon }
 import messages
 import ../lab/state
+import ../rules/story
+import ./guess
 
 table Say | text: Literal? {
   damaged | `This link is damaged, so what you see is the story’s own day, not the one that was sent.`
+  waiting | `A changed day is waiting in chapter 3. Rank the answers first, or skip ahead, which reveals their hidden quality.`
+  skip    | `Go straight to chapter 3`
 }
 
 Say is translated
 
-pub view Notice() {
+pub view Notice(on.skip) {
+  // The reader can't change the day before the qualities are revealed, so this one is the link's.
+  live is_day_waiting = not guess.is_revealed and state.setup != story.setup
+
   if state.is_link_damaged {
     <div id="notice" class="alert warning" role="status">
       <Icon name={icons.unlink}/>
       <p>{say(:damaged)}</p>
+    </div>
+  } else if @is_day_waiting {
+    <div id="notice" class="alert warning" role="status">
+      <Icon name={icons.link}/>
+      <div>
+        <p>{say(:waiting)}</p>
+        <button on.click={on.skip()}>{say(:skip)}<Icon name={icons.arrow_down}/></button>
+      </div>
     </div>
   }
 }

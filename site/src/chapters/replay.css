@@ -1,3 +1,4 @@
+section { outline: none }
 .method { row-gap: 0.5rem; padding-block: 0.55rem; border-top: 1px solid var(--border) }
 h3 { display: flex; align-items: center; gap: 0.4rem; font-size: 1.2rem }
 h3 :global(svg) { color: var(--gold); fill: var(--gold) }

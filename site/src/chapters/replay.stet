@@ -24,7 +24,7 @@ table Say            | text: Literal? {
 Say is translated
 
 pub view Replay() {
-  <section id="replay" class="stack">
+  <section id="replay" class="stack" tabindex="-1">
     <Heading number={3} title={say(:title)} lead={say(:lead)}/>
     <Experiments/>
     <div class="panel">

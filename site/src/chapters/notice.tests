@@ -1,0 +1,110 @@
+import test_tabs { BrowserTab, css, open_tab, wait }
+import ./helpers { notice, open_revealed, verdict, waiting_notice }
+
+with test_tabs
+
+const shared = "/?day=279-40-200-0-10-20-40-30"
+const skip_button = "Go straight to chapter 3"
+
+fn shares(tab: BrowserTab) -> List<Text> { tab.texts(css(".count > span")) }
+
+fn is_in_view(tab: BrowserTab, target: Str) -> Bool {
+  box = tab.bounding_box(target)
+  box.y >= 0.0 and box.y + box.height <= 800.0
+}
+
+test "the story's own day has no notice, even from a link" {
+  tab = open_tab(each("/", "/?day=279-40-30-0-40-120-300-600", "/?day=0279-40-30-0-40-120-300-600"))
+  expect tab.count(css("#notice")) == 0
+  tab.click("Reveal their hidden quality")
+  expect tab.count(css("#notice")) == 0
+  expect shares(tab) == ["112 of 660", "521 of 660", "638 of 660"]
+}
+
+test "a shared day adds its notice to the first screen, and nothing else" {
+  tab = open_tab("/")
+  ballot = tab.texts(css("section"))
+  tab.visit(shared)
+  expect tab.texts(css("#notice")) == ["{waiting_notice} {skip_button}"]
+  expect tab.texts(css("section")) == ballot and tab.count(css(".quality")) == 0
+}
+
+test "the notice's button goes straight to the shared day" {
+  tab = open_tab(each(shared, "/index.html?day=279-40-200-0-10-20-40-30"))
+  tab.resize(each(390, 1280), 800)
+  tab.click(skip_button)
+  wait(1s)
+  expect 0.0 <= tab.bounding_box(css("#replay")).y < 40.0 and tab.is_focused(css("#replay"))
+  expect shares(tab) == ["180 of 920", "692 of 920", "485 of 920"]
+  expect verdict(tab).starts_with("Cautious approval showed the best answer most often.")
+  expect notice(tab) == "" and tab.count(css("#watch, #replay, #luck, .lessons")) == 4
+}
+
+test "a reader who skips gets no marks, and no word of her order, even if she had begun one" {
+  tab = open_tab(shared)
+  if each(false, true) {
+    tab.press_in("Move Auntie Ding", "space")
+    tab.press("up")
+    tab.press("space")
+    expect tab.texts(css("#guess .up")) == ["322", "27", "55", "122", "2"]
+  }
+
+  tab.click(skip_button)
+  expect tab.texts(css(".quality b")) == ["65%", "55%", "72%", "92%", "40%"]
+  expect tab.count(css(".marks")) == 0 and tab.name_of(css("#guess ol")) == "The answers"
+  expect tab.has_text(css("#guess header"), "in the order that they were posted.")
+  expect not tab.texts(css("#guess"))[0].lower_ascii().contains("you")
+}
+
+test "a reader who ignores the notice is marked as usual, and still gets the shared day" {
+  tab = open_revealed(shared)
+  expect notice(tab) == "" and shares(tab) == ["180 of 920", "692 of 920", "485 of 920"]
+  expect tab.has_text(css(".marks"), "You put the best answer 4th. You got 5 of 10 pairs")
+  expect tab.has_text(css("#guess header"), "in the order that you chose.")
+  expect tab.name_of(css("#guess ol")) == "Your ranking"
+}
+
+test "a link that has lost only its last digit opens the day that it spells" {
+  tab = open_tab("/?day=279-40-30-0-40-120-300-60")
+  expect notice(tab) == waiting_notice
+  tab.click(skip_button)
+  expect shares(tab) == ["112 of 660", "251 of 660", "660 of 660"]
+}
+
+test "a change to any one number of the story's link is a day that's waiting" {
+  var numbers: List<Int> = [279, 40, 30, 0, 40, 120, 300, 600]
+  numbers[each(0..8)] += 1
+  expect notice(open_tab("/?day={numbers.map(number => "{number}").join("-")}")) == waiting_notice
+}
+
+test "the reader's own day has no notice until she reloads" {
+  tab = open_revealed()
+  tab.type("When Auntie Ding answers", "0")
+  wait(1s)
+  expect notice(tab) == ""
+  tab.reload()
+  expect notice(tab) == waiting_notice and tab.is_visible("Move Auntie Ding")
+  tab.click(skip_button)
+  expect shares(tab) == ["955 of 960", "953 of 960", "888 of 960"]
+}
+
+test "each notice is on the first screen and within its box, in either language" {
+  tab = open_tab("{each(shared, "/?day=279")}&lang={each("en", "zh")}")
+  for width in [320, 390, 1280] {
+    tab.resize(width, 800)
+    expect is_in_view(tab, css("#notice"))
+    for box in ["html", "header", "#notice", "#notice *"] {
+      expect not tab.overflows_horizontally(css(box))
+    }
+  }
+}
+
+test "a double press on the button doesn't move the slider that takes its place" {
+  tab = open_tab(shared)
+  tab.resize(390, 800)
+  tab.double_click(skip_button)
+  wait(1s)
+  expect tab.address() == shared and shares(tab) == ["180 of 920", "692 of 920", "485 of 920"]
+  tab.click("When Ah Fei answers")
+  expect tab.value("When Ah Fei answers") == "480"
+}
