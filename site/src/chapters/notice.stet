@@ -1,6 +1,8 @@
 // What the first screen says about the link that the reader came by.
+import browser
 import icons { Icon }
 import messages
+import router
 import ../lab/state
 import ../rules/story
 import ./guess
@@ -12,6 +14,14 @@ table Say | text: Literal? {
 }
 
 Say is translated
+
+// A reload would return to where she was, which on a phone is below the notice. The router keeps
+// undoing a plain scroll, but a link to the present address goes to the top, and adds no history.
+task start_at_top {
+  if router.query("day") is none or router.fragment() != "" { return }
+  window.history.scroll_restoration = :manual
+  router.push(Href.on_this_site(router.url) else return)
+}
 
 pub view Notice(on.skip) {
   // The reader can't change the day before the qualities are revealed, so this one is the link's.

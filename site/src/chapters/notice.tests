@@ -1,5 +1,5 @@
 import test_tabs { BrowserTab, css, open_tab, wait }
-import ./helpers { notice, open_revealed, verdict, waiting_notice }
+import ./helpers { notice, open_on_phone, open_revealed, verdict, waiting_notice }
 
 with test_tabs
 
@@ -107,4 +107,22 @@ test "a double press on the button doesn't move the slider that takes its place"
   expect tab.address() == shared and shares(tab) == ["180 of 920", "692 of 920", "485 of 920"]
   tab.click("When Ah Fei answers")
   expect tab.value("When Ah Fei answers") == "480"
+}
+
+test "after a reload from far down a phone's page, the notice is in view" {
+  tab = open_on_phone(each(shared, "/?day=279"))
+  tab.resize(390, 800)
+  tab.focus("When Auntie Ding answers")
+  wait(1s)
+  tab.reload()
+  wait(1s)
+  expect is_in_view(tab, css("#notice")) and is_in_view(tab, css("h1"))
+}
+
+test "opening a link and reloading it take one step of the history" {
+  tab = open_tab("/?from=chat")
+  tab.visit(each(shared, "{shared}#", "{shared}#guess", "/?day", "/?day=2 7。%"))
+  tab.reload()
+  tab.back()
+  expect tab.address() == "/?from=chat"
 }
