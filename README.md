@@ -17,10 +17,6 @@ It's written in Stet, whose pages are experimental, and it has been tried only i
     stet prove
     stet release        # writes site/dist, to be served at the top of any static site
 
-## Questions for the owner
-
-- **Should the page open in Chinese?** On a static site, `/` opens in English even in a Chinese browser, until the reader switches or follows a link with `lang=zh`.
-
 ## Opening a link
 
 - `/index.html` opens just what `/` does, with any `day` and `lang`, and `/index.zh.html` opens the Chinese page. The address and a copied link keep that path.
@@ -28,6 +24,8 @@ It's written in Stet, whose pages are experimental, and it has been tried only i
 - A reload is like opening the link. It keeps the day, but not the ranking or chapter 4's results, and goes back to the top, where the notice is.
 - A `day` that can't be read, even an empty one, opens the story's own day, and the first screen says that the link is damaged. That notice stays until the reader changes the day, and doesn't come back if she undoes the change.
 - **A link that has lost only a digit or two may still spell a day, and nothing can tell.** It opens the day that it spells: `/?day=279-40-30-0-40-120-300-60` posts Ermao at 09:00 in place of 18:00, and cautious approval's count falls from 521 to 251.
+- `lang=en` or `lang=zh` always wins, even on a reload, and any other `lang` is ignored. Without one, a browser whose first language is Chinese, of any region, gets Chinese, even if it was switched to English on an earlier visit. That puts `lang=zh` in the address, and so in a copied link. On a static site, any other browser gets the language that it last used here, or else English.
+- Choosing a language keeps the day and any notice, and adds no step to the history.
 
 ## The rules it keeps
 
@@ -56,7 +54,8 @@ The proofs stop at the views, and they take the crowd and the formula for cautio
 - that a crowd has the stated odds, so that an answer's share of upvotes follows its quality
 - the marks for your ranking
 - that the page gives the rules your day, keeps it in the address, tries 100 crowds, and forgets them when the day changes
-- all that's on the screen, including the verdict's wording, margin and advice, the drawings, the narration and the chapters that stay hidden
+- the choice of language, and that the built site opens as plain files
+- all that's on the screen, including the notices, the verdict's wording, margin and advice, the drawings, the narration and the chapters that stay hidden
 
 The tests also compare whole contests with a plain model. No rule is left to a check at run time.
 

@@ -29,6 +29,37 @@ async function checkDocuments(openTab) {
   }
 }
 
+// The host sends everyone the English document. The history counts the blank tab too.
+async function checkLanguages(openTab) {
+  const shown = `[document.title, ${heading}, ${day}, !!document.querySelector('#notice'), history.length]`;
+  for (const languages of ["zh-CN", "zh-TW,en"]) {
+    for (const text of [sharedDay, "279", ""]) {
+      const tab = await openTab(languages);
+      await tab.visit(`/?day=${text}`);
+      await tab.expect(shown, [chinese, chinese, text, true, 2]);
+      await tab.click("header a[lang]");
+      for (let reloads = 0; reloads < 3; reloads++) {
+        if (reloads > 0) await tab.reload();
+        await tab.expect(shown, [english, english, text, true, 2]);
+      }
+
+      await tab.visit("/");
+      await tab.expect(shown, [chinese, chinese, null, false, 3]);
+    }
+  }
+
+  for (const languages of ["en-US", "en-US,zh-CN", "ja,zh"]) {
+    const tab = await openTab(languages);
+    await tab.visit("/");
+    await tab.expect(`[${heading}, location.search]`, [english, ""]);
+    await tab.click("header a[lang]");
+    await tab.expect(heading, chinese);
+    await tab.visit("/");
+    await tab.expect(heading, chinese);
+  }
+}
+
 await withBrowser(async (openTab) => {
   await checkDocuments(openTab);
+  await checkLanguages(openTab);
 });

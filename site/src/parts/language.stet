@@ -1,13 +1,43 @@
+import browser
 import icons { Icon }
 import locale
 import router
 
-// A link to the page's other language, which keeps the reader's place.
+// The language to open in, given the address's `lang` and the browser's first language. It's none
+// if the choice is left to the host, and to what the device remembers.
+fn opening_language(lang: Str?, browser_language: Str) -> Text? {
+  if lang is some(named) and named is "en" | "zh" { return named }
+  if browser_language.lower_ascii().cut('-').0 == "zh" { "zh" } else { none }
+}
+
+// A static host sends every browser the same document, so the page has to choose.
+task choose_language {
+  // On a reload Stet takes `lang` out of the address, so this reads the one that was loaded.
+  loaded = window.performance.get_entries_by_type("navigation").first()?.name
+  lang = URL(loaded else window.location.href).search_params.get("lang")
+  language = opening_language(lang, navigator.language) else return
+  if router.query("lang") != language { router.replace(address_in(language)) }
+}
+
+fn address_in(language: Str) -> Href { router.with_current_query("?lang={language}") }
+
+// A link to the page's other language, which keeps the reader's place and adds no step to the
+// history.
 pub view LanguageLink() {
   live is_chinese = locale.language() == "zh"
   live other = if @is_chinese { "en" } else { "zh" }
 
-  <a class="button small" href={router.with_current_query("?lang={@other}")} lang={@other}>
+  <a
+    class="button small"
+    href={address_in(@other)}
+    lang={@other}
+    on.click={
+      // With one of these keys held, the browser opens the link elsewhere.
+      if event.ctrl or event.meta or event.shift or event.alt { return }
+      event.prevent_default()
+      router.replace(address_in(@other))
+    }
+  >
     <Icon name={icons.globe}/>
     if @is_chinese {
       "English"

@@ -1,0 +1,88 @@
+import test_tabs { BrowserTab, css, open_blank_tab, wait }
+import ../chapters/helpers { counts, damaged_notice, notice, waiting_notice }
+
+with test_tabs
+
+const english = "The First Answer Wins"
+const chinese = "先答者胜"
+const shared = "/?day=279-40-200-0-10-20-40-30"
+
+const chinese_waiting =
+  "有改动过的一天在第 3 章等着你。你可以先给回答排序，也可以直接跳过去，那样会揭晓隐藏的质量。"
+
+const chinese_damaged = "这个链接已损坏，所以你看到的是故事里原本的那一天，不是对方分享的那一天。"
+
+fn open_in(language: Str, address: Str) -> BrowserTab {
+  tab = open_blank_tab()
+  tab.set_language(language)
+  tab.visit(address)
+  wait(1s)
+  tab
+}
+
+test "a Chinese browser of any region gets Chinese, unless the address names English" {
+  tag = each("zh", "zh-CN", "zh-TW", "zh-hk", "zh-Hant-MO", "ZH-SG")
+  expect opening_language(none, tag) == "zh" and opening_language("en", tag) == "en"
+  for unknown in ["", "z", "zh。", "fr"] { expect opening_language(unknown, tag) == "zh" }
+}
+
+test "nothing is chosen for another browser, unless the address names a language" {
+  tag = each("en-US", "ja", "zha", "de-ZH", "")
+  expect opening_language(none, tag) is none and opening_language("fr", tag) is none
+  expect opening_language("zh", tag) == "zh" and opening_language("en", tag) == "en"
+}
+
+test "an English browser gets English, at the address that it asked for" {
+  tab = open_in("en-US", "/")
+  expect tab.title() == english and tab.address() == "/"
+}
+
+test "a Chinese browser gets each notice in Chinese, and a switch to English outlasts reloads" {
+  (address, in_chinese, in_english) = each(
+    (shared, chinese_waiting, waiting_notice),
+    ("/?day=279", chinese_damaged, damaged_notice),
+    ("/?day=", chinese_damaged, damaged_notice),
+  )
+  tab = open_in(each("zh-CN", "zh-TW"), address)
+  expect tab.title() == chinese and notice(tab) == in_chinese
+  tab.click("English")
+  for _ in 0..3 {
+    wait(1s)
+    expect tab.title() == english and notice(tab) == in_english
+    expect tab.address() == address.replace("?", "?lang=en&")
+    tab.reload()
+  }
+}
+
+test "/index.html opens a shared day in Chinese" {
+  tab = open_in("en-US", "/index.html?day=279-40-200-0-10-20-40-30&lang=zh")
+  expect tab.title() == chinese and notice(tab) == chinese_waiting
+  tab.click("直接去第 3 章")
+  expect counts(tab) == ["180", "692", "485"] and notice(tab) == ""
+  expect tab.texts(css(".won h3")) == ["保守赞同率"] and tab.count(css(".quality")) == 5
+  expect tab.has_text(css("#guess"), "按发布的先后") and not tab.has_text(css("#guess"), "你")
+}
+
+test "choosing a language adds no step to the history, whoever chooses" {
+  tab = open_in("zh-TW", "/?lang=en&from=chat")
+  tab.visit(shared)
+  for link in ["English", "中文", "English"] {
+    wait(1s)
+    tab.click(link)
+  }
+
+  wait(1s)
+  tab.back()
+  wait(1s)
+  expect tab.address().contains("from=chat")
+}
+
+test "a reload keeps the address's language, whatever another tab has chosen since" {
+  (lang, other, title) = each(("zh", "en", chinese), ("en", "zh", english))
+  browser_language = each("en-US", "zh-CN")
+  tab = open_in(browser_language, "/?lang={lang}")
+  _ = open_in(browser_language, "/?lang={other}")
+  tab.reload()
+  wait(1s)
+  expect tab.title() == title and tab.address() == "/?lang={lang}"
+}
