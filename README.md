@@ -21,10 +21,10 @@ It's written in Stet, whose pages are experimental, and it has been tried only i
 
 - `/index.html` opens just what `/` does, with any `day` and `lang`, and `/index.zh.html` opens the Chinese page. The address and a copied link keep that path.
 - If the address holds a day other than the story's, the first screen says that it's waiting in chapter 3, until the qualities are revealed. The reader can rank as usual, or press the notice's button, which reveals the qualities and goes to chapter 3. Chapter 1 then gives no marks, and lists the answers as they were posted, even if she had moved some. For half a second after the press, the sliders ignore a finger or a mouse, so that a double tap can't change the day.
-- A reload is like opening the link. It keeps the day, but not the ranking or chapter 4's results, and goes back to the top, where the notice is.
+- A reload is like opening the link. It keeps the day, but not the ranking or chapter 4's results. With a `day` in the address it goes back to the top, where the notice is.
 - A `day` that can't be read, even an empty one, opens the story's own day, and the first screen says that the link is damaged. That notice stays until the reader changes the day, and doesn't come back if she undoes the change.
 - **A link that has lost only a digit or two may still spell a day, and nothing can tell.** It opens the day that it spells: `/?day=279-40-30-0-40-120-300-60` posts Ermao at 09:00 in place of 18:00, and cautious approval's count falls from 521 to 251.
-- `lang=en` or `lang=zh` always wins, even on a reload, and any other `lang` is ignored. Without one, a browser whose first language is Chinese, of any region, gets Chinese, even if it was switched to English on an earlier visit. That puts `lang=zh` in the address, and so in a copied link. On a static site, any other browser gets the language that it last used here, or else English.
+- `lang=en` or `lang=zh` always wins, even on a reload, and any other `lang` is ignored. Without one, a browser whose first language is Chinese, of any region, gets Chinese, even if it was switched to English on an earlier visit. That puts `lang=zh` in the address, and so in a copied link. On a static site, English shows until the Chinese text has loaded, and any other browser gets the language that it last used here, or else English.
 - Choosing a language keeps the day and any notice, and adds no step to the history.
 
 ## The rules it keeps
