@@ -4,7 +4,7 @@ A web page that shows why good late answers go unseen. On New Year's Eve someone
 
 1. **Rank** the answers from their votes, then reveal their hidden quality.
 2. **Watch** the day that produced those votes, a visitor at a time.
-3. **Replay** it under raw score, cautious approval and a newcomer's trial. Drag any answer's arrival, and the verdict follows. You can also change the visitors' patience, the trial and the crowd, or follow one visitor through all three pages.
+3. **Replay** it under raw score, cautious approval and a newcomer's trial. Drag any answer's arrival or set its quality, and the verdict follows. You can also change the visitors' patience, the trial and the crowd, or follow one visitor through all three pages.
 4. **Rule out luck** by trying your day on 100 other crowds.
 
 The address keeps your day, so you can share it. The page is in English and Simplified Chinese (`/?lang=zh`).
@@ -17,10 +17,19 @@ It's written in Stet, whose pages are experimental, and it has been tried only i
     stet prove
     stet release        # writes site/dist, to be served at the top of any static site
 
+## Qualities and the best answer
+
+- In chapter 3 each answer's quality can be any whole number from 0 to 100. A quality is part of the day, like an arrival time: changing it clears chapter 4, and changing an arrival, a setting or the crowd keeps it.
+- Chapters 1 and 2 and the closing lessons always tell the story's day. While any quality differs from the story's, chapter 3 says so.
+- A ready-made day replaces the whole day. Five have the story's qualities. "A close call" is the story's day with Auntie Ding at 75, and "The first answer is best" has Ah Fei at 95.
+- Every answer of the highest quality is a best answer, even one that's posted too late. Chapter 3 names and marks each of them, and no other. When there are several, chapters 3 and 4 say "a best answer".
+- A method's count is the number of visitors who reached at least one best answer, out of those who come once the earliest of them is posted.
+
 ## Opening a link
 
+- A day with the story's qualities is written as eight numbers: the crowd, the patience, the trial and the five arrivals. Any other day has a `q`, those eight, the five qualities from Ah Fei to Ermao, and another `q`, as in `/?day=q-279-40-30-0-40-120-300-600-65-55-72-75-40-q`. That form may hold the story's qualities too. It's damaged if it lacks either `q`, or has a number too few, too many or out of range, and so wherever it's cut short.
 - `/index.html` opens just what `/` does, with any `day` and `lang`, and `/index.zh.html` opens the Chinese page. The address and a copied link keep that path.
-- If the address holds a day other than the story's, the first screen says that it's waiting in chapter 3, until the qualities are revealed. The reader can rank as usual, or press the notice's button, which reveals the qualities and goes to chapter 3. Chapter 1 then gives no marks, and lists the answers as they were posted, even if she had moved some. For half a second after the press, the sliders ignore a finger or a mouse, so that a double tap can't change the day.
+- If the address holds a day other than the story's, even by one quality, the first screen says that it's waiting in chapter 3, until the qualities are revealed. The reader can rank as usual, or press the notice's button, which reveals the qualities and goes to chapter 3. Chapter 1 then gives no marks, and lists the answers as they were posted, even if she had moved some. For half a second after the press, the sliders ignore a finger or a mouse, so that a double tap can't change the day.
 - A reload is like opening the link. It keeps the day, but not the ranking or chapter 4's results. With a `day` in the address it goes back to the top, where the notice is.
 - A `day` that can't be read, even an empty one, opens the story's own day, and the first screen says that the link is damaged. That notice stays until the reader changes the day, and doesn't come back if she undoes the change.
 - **A link that has lost only a digit or two may still spell a day, and nothing can tell.** It opens the day that it spells: `/?day=279-40-30-0-40-120-300-60` posts Ermao at 09:00 in place of 18:00, and cautious approval's count falls from 521 to 251.
@@ -64,7 +73,7 @@ The Chinese text hasn't been read by a native speaker, or looked at in a Chinese
 ## Choices where the brief was silent
 
 - An answer was *shown* to a visitor if they read as far as it. It needn't have been on top. If no method showed the best answer to anyone, none is crowned. In chapter 4 such a crowd is neither a win nor a tie, though its zeros count in the averages.
-- When there's no winner, the verdict advises posting the best answer earlier if it missed everyone, and otherwise more patient readers.
+- When there's no winner, the verdict advises posting earlier if every best answer is too late, and otherwise more patient readers.
 - Chapter 2's cards show the votes and the order that each visitor left behind. Chapter 3's "One visitor, three pages" shows those that the visitor found.
 - Quality is the chance that a voter votes up. Half of an answer's readers vote, and by default four in ten go on to the next answer.
 - Cautious approval is the lower end of Wilson's 95% interval, to the nearest millionth.
