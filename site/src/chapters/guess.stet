@@ -119,7 +119,7 @@ view Uncovered(tally: Tally) {
 }
 
 view Marks() {
-  position = @ranked.find_where(tally => tally.answer == story.setup.best()) else return
+  position = @ranked.find_where(tally => story.setup.is_best(tally.answer)) else return
   by_score = story.setup.ranking(:raw).page(story.final_tallies, day_length)
   yours = marking.pairs_right(@ranked, story.setup.answers)
   sites = marking.pairs_right(by_score, story.setup.answers)

@@ -53,7 +53,7 @@ view MethodLane(run: Run) {
       </h3>
       <p>{methods.rule(run.method, state.setup.trial_length)}</p>
     </div>
-    <Positions visits={run.visits} best={state.setup.best()}/>
+    <Positions visits={run.visits} setup={state.setup}/>
     <div class="count">
       <span><b>"{run.shown}"</b>" {say(:out_of(@audience))}"</span>
       <meter max={max(@audience, 1)} value={run.shown} aria-hidden="true"></meter>

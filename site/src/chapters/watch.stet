@@ -55,7 +55,8 @@ pub view Watch() {
 }
 
 view Narration(visit: Visit) {
-  ending = Say.last_beat(visit.tallies[0].readers, visit.tallies[story.setup.best()].readers)
+  ending =
+    Say.last_beat(visit.tallies[0].readers, visit.tallies[story.setup.earliest_best()].readers)
 
   <div class="narration">
     <div class="clock">
@@ -116,7 +117,7 @@ view Seat(tally: Tally, position: Int?) {
   <div
     class="seat"
     class.waiting={position is none}
-    class.best={tally.answer == story.setup.best()}
+    class.best={story.setup.is_best(tally.answer)}
     style.translate="0 calc({position else tally.answer} * var(--seat-height))"
   >
     if position is some(at) {

@@ -25,7 +25,7 @@ pub view Arrivals() {
 view Arrival(answer: AnswerId) {
   live posted = state.setup.answers[answer].posted
   live time = if @posted == day_length { say(:too_late) } else { format.clock(@posted) }
-  live is_best = answer == state.setup.best()
+  live is_best = state.setup.is_best(answer)
 
   <div class="lane arrival author-{answer}" class.best={@is_best}>
     <span class="who">

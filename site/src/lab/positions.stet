@@ -1,6 +1,7 @@
-// One method's day: where each answer stood on the page, and which visitors reached the best one.
+// One method's day: where each answer stood on the page, and which visitors reached a best one.
 import messages
 import ../parts/cast { Badge }
+import ../rules/contest { Setup }
 import ../rules/day { Visit }
 import ../rules/tally { AnswerId, answer_count, day_length }
 
@@ -11,20 +12,24 @@ table Say | text: Literal? {
 
 Say is translated
 
-pub view Positions(visits: [Visit], best: AnswerId) {
+pub view Positions(visits: [Visit], setup: Setup) {
+  live best = setup.best_answers()
+
   <div class="positions" aria-hidden="true">
     <svg class="lines" viewBox="0 -0.5 {day_length} {answer_count}" preserveAspectRatio="none">
-      for answer in 0..answer_count if answer != best {
+      for answer in 0..answer_count if not setup.is_best(answer) {
         <path class="author-{answer}" d={line(visits, answer)}/>
       }
-      <path class="author-{best} best" d={line(visits, best)}/>
+      for answer in @best {
+        <path class="author-{answer} best" d={line(visits, answer)}/>
+      }
     </svg>
     <div class="finish">
       for tally in visits[day_length - 1].page { <Badge answer={tally.answer}/> }
     </div>
     <svg class="ticks" viewBox="0 0 {day_length} 1" preserveAspectRatio="none">
-      <rect x={visits[0].tallies[best].posted} width={day_length} height="1"/>
-      <path d={ticks(visits, best)}/>
+      <rect x={day_length - setup.audience()} width={day_length} height="1"/>
+      <path d={ticks(visits, @best)}/>
     </svg>
   </div>
 }
@@ -54,10 +59,10 @@ fn line(visits: [Visit], answer: AnswerId) -> Text {
   if previous is none { "" } else { "{path}H{visits.size}" }
 }
 
-fn ticks(visits: [Visit], answer: AnswerId) -> Text {
+fn ticks(visits: [Visit], best: [AnswerId]) -> Text {
   var path = ""
   for minute, visit in visits {
-    if visit.reached(answer) { path.add("M{minute} 0h1v1h-1z") }
+    if visit.reached_any(best) { path.add("M{minute} 0h1v1h-1z") }
   }
 
   path

@@ -17,7 +17,8 @@ test "a line starts when its answer is posted, and steps when it moves" {
   expect line(visits, 0) == "M0 0H3V1H4"
   expect line(visits, 1) == "M1 1H3V0H4"
   expect line(visits, 2) == ""
-  expect ticks(visits, 1) == "M3 0h1v1h-1z"
+  expect ticks(visits, [1]) == "M3 0h1v1h-1z"
+  expect ticks(visits[2..], [0, 1]) == "M0 0h1v1h-1zM1 0h1v1h-1z"
 }
 
 test "each method's drawing is of its own day" with test_tabs {

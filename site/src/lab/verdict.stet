@@ -46,7 +46,7 @@ fn detail(outcome: Contest) -> Text {
   say(:margin(most, most - outcome.run(second).shown, methods.name(second)))
 }
 
-// If the best answer had an audience and still went unread, they all gave up before they got to it.
+// If a best answer had an audience and still went unread, they all gave up before they got to it.
 fn advice(setup: Setup) -> Text {
   say(if setup.audience() == 0 { :post_earlier } else { :read_further })
 }

@@ -14,7 +14,7 @@ test "the reader isn't told to post the best answer before 08:00" with test_tabs
 // Pushes the slider that the advice names as far as it goes.
 fn follow(advice: Str, edit setup: Setup) {
   match advice {
-    "Try posting it earlier." => setup.answers[setup.best()].posted = 0
+    "Try posting it earlier." => setup.answers[setup.earliest_best()].posted = 0
     "Try letting more readers go on to the next answer." => setup.patience = 100
     else => panic("this advice names no slider")
   }
@@ -26,7 +26,7 @@ test "advice can always be taken, and taking it twice at most gets the best answ
   var setup = Setup { ..drawn, patience: 0, trial_length: each(0, 200) }
   for id, answer in story.setup.answers { setup.answers[id].quality = answer.quality }
   setup.answers[0].posted = 0
-  setup.answers[setup.best()].posted = each(Minute(0), Minute(950), Minute(960))
+  setup.answers[setup.earliest_best()].posted = each(Minute(0), Minute(950), Minute(960))
   for _ in 0..2 {
     outcome = Contest(setup)
     if not outcome.winners().is_empty() { return }

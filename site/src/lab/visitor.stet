@@ -79,7 +79,7 @@ view ShownPage(method: Method, visit: Visit) {
         <li
           class="author-{tally.answer}"
           class.missed={reaction == :unreached}
-          class.best={tally.answer == state.setup.best()}
+          class.best={state.setup.is_best(tally.answer)}
         >
           <Badge answer={tally.answer}/>
           <b>{cast.name(tally.answer)}</b>

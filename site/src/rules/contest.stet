@@ -1,10 +1,11 @@
 // The same day under every method, and the verdict on them.
-import ./crowd { Patience, Visitor }
+import ./crowd { Patience, Quality, Visitor }
 import ./day { Answers, Visit }
 import ./ranking { Method, Ranking, TrialLength }
 import ./tally { AnswerId, answer_count, day_length }
 
 const last_seed = 9999
+const answer_ids: List<AnswerId> = List.filled_by(answer_count, id => id)
 
 pub type Seed = Int where 1 <= it <= last_seed
 
@@ -28,21 +29,51 @@ pub fn Setup.ranking(self, method: Method) -> Ranking {
   Ranking { method, trial_length: @trial_length }
 }
 
-pub fn Setup.best(self) -> AnswerId {
-  claim every other in @answers { @answers[result].quality >= other.quality }
+pub fn Setup.with_quality(self, answer: AnswerId, quality: Quality) -> Setup {
+  claim differ_only_in_quality(self, result)
+  claim every id: AnswerId {
+    result.answers[id].quality == if id == answer { quality } else { @answers[id].quality }
+  }
+
+  var changed = self
+  changed.answers[answer].quality = quality
+  changed
+}
+
+// Every answer of the highest quality is a best answer, even one that's posted too late.
+pub fn Setup.is_best(self, answer: AnswerId) -> Bool {
+  claim result == every other in @answers { @answers[answer].quality >= other.quality }
+
+  not @answers.any(other => other.quality > @answers[answer].quality)
+}
+
+pub fn Setup.best_answers(self) -> List<AnswerId> {
+  claim every id: AnswerId { result.count_of(id) == Int(@is_best(id)) }
+
+  answer_ids.filter(id => @is_best(id))
+}
+
+pub fn Setup.earliest_best(self) -> AnswerId {
+  claim @is_best(result)
+  claim every id: AnswerId {
+    if @is_best(id) { @answers[result].posted <= @answers[id].posted }
+  }
 
   var best: AnswerId = 0
   for id in 1..answer_count {
-    if @answers[id].quality > @answers[best].quality { best = id }
+    (one, other) = (@answers[id], @answers[best])
+    if one.quality > other.quality or (one.quality == other.quality and one.posted < other.posted) {
+      best = id
+    }
   }
 
   best
 }
 
-// How many visitors come once the best answer has been posted.
-pub fn Setup.audience(self) -> Int { day_length - @answers[@best()].posted }
+// How many visitors come once a best answer has been posted.
+pub fn Setup.audience(self) -> Int { day_length - @answers[@earliest_best()].posted }
 
-// One method's day. `shown` is how many of its visitors read as far as the best answer.
+// One method's day. `shown` is how many of its visitors read as far as a best answer.
 pub data Run { key method: Method, visits: List<Visit>, shown: Int }
 
 pub type Contest { pub readonly setup: Setup, pub readonly runs: List<Run> }
@@ -59,9 +90,14 @@ pub type Contest { pub readonly setup: Setup, pub readonly runs: List<Run> }
         crowd.gather(@setup.seed, @setup.patience),
       )
   }
+  // A visitor who reaches any best answer is counted exactly once, and nobody else is counted.
   claim every run in @runs {
-    run.shown == run.visits.count(visit => visit.reached(@setup.best()))
+    run.shown == run.visits.count(visit => saw_a_best(visit, @setup))
   }
+
+spec fn saw_a_best(visit: Visit, setup: Setup) -> Bool {
+  any id: AnswerId { setup.is_best(id) and visit.reached(id) }
+}
 
 pub fn Contest.new(setup: Setup) -> Contest {
   claim result.setup == setup
@@ -72,9 +108,9 @@ pub fn Contest.new(setup: Setup) -> Contest {
 }
 
 fn run_method(method: Method, setup: Setup, visitors: [Visitor]) -> Run {
-  best = setup.best()
+  best = setup.best_answers()
   visits = day.play(setup.ranking(method), setup.answers, visitors)
-  shown = visits.count(visit => visit.reached(best))
+  shown = visits.count(visit => visit.reached_any(best))
   Run { method, visits, shown }
 }
 
@@ -84,8 +120,8 @@ pub fn Contest.run(self, method: Method) -> read Run {
   @runs[Int(method)]
 }
 
-// Returns every method that showed the best answer most often, so there are several in a tie, and
-// none if it was shown to nobody.
+// Returns every method that showed a best answer most often, so there are several in a tie, and
+// none if nobody was shown one.
 pub fn Contest.winners(self) -> List<Method> {
   claim every run in @runs {
     result.has(run.method) == (run.shown > 0 and every other in @runs { run.shown >= other.shown })
@@ -93,7 +129,7 @@ pub fn Contest.winners(self) -> List<Method> {
 
   // Nobody is crowned for an answer that went unread, and a verdict is never withheld otherwise.
   claim result.is_empty() == every run in @runs {
-    every visit in run.visits { not visit.reached(@setup.best()) }
+    every visit in run.visits { not saw_a_best(visit, @setup) }
   }
 
   // No method is named twice, which would make its win look like a tie.
@@ -118,8 +154,8 @@ pub fn Contest.runner_up(self) -> Method? {
   beaten.max_by(method => @run(method).shown)
 }
 
-// No method shows the best answer to more than its audience, and all of them reach it if nobody
-// gives up. So when there's no winner, either it has no audience or more patience would help.
+// No method shows a best answer to more than the audience, and all of them reach one if nobody
+// gives up. So when there's no winner, either there's no audience or more patience would help.
 pub proof fn audience_is_the_limit(contest: Contest, method: Method) {
   claim contest.run(method).shown <= contest.setup.audience()
   claim if contest.setup.patience == 100 { contest.run(method).shown == contest.setup.audience() }
@@ -130,7 +166,7 @@ pub proof fn audience_is_the_limit(contest: Contest, method: Method) {
     setup.ranking(method),
     setup.answers,
     setup.visitors(),
-    setup.best(),
+    setup.earliest_best(),
     day_length,
   )
 }

@@ -1,4 +1,3 @@
-import ./crowd { Quality }
 import ./story
 import ./tally { Minute, Tally }
 
@@ -27,10 +26,34 @@ test "no method wins if none showed the best answer, but one reader is enough" {
   expect Contest(setup).winners() == [:trial]
 }
 
-test "the count in a verdict is the best answer's own count of readers" (setup: Setup) {
+test "a count is a lone best answer's own readers, or lies between several's most and sum" (
+  setup: Setup,
+) {
   for run in Contest(setup).runs {
-    expect run.shown == run.visits[day_length - 1].tallies[setup.best()].readers
+    readers = setup.best_answers().map(id => run.visits[day_length - 1].tallies[id].readers)
+    expect readers.all(count => count <= run.shown) and run.shown <= readers.sum()
   }
+}
+
+fn counts_and_audience(setup: Setup) -> (List<Int>, Int) {
+  (Contest(setup).runs.map(run => run.shown), setup.audience())
+}
+
+test "a visitor who reads two best answers is counted once" {
+  setup = story.setup.with_quality(3, 72)
+  expect setup.best_answers() == [2, 3] and counts_and_audience(setup) == ([331, 624, 673], 840)
+  tallies = Contest(setup).run(:trial).visits[day_length - 1].tallies
+  expect tallies[2].readers == 649 and tallies[3].readers == 132
+  expect counts_and_audience(setup.with_quality(3, 71)) == ([331, 624, 649], 840)
+}
+
+test "the audience starts with the earliest best answer, whoever wrote it" {
+  var setup = story.setup.with_quality(2, 92)
+  expect counts_and_audience(setup) == ([331, 829, 818], 840)
+  setup.answers[2].posted = 960
+  expect setup.best_answers() == [2, 3] and counts_and_audience(setup) == ([256, 646, 638], 660)
+  setup.answers[3].posted = 960
+  expect counts_and_audience(setup) == ([0, 0, 0], 0) and Contest(setup).winners().is_empty()
 }
 
 test "a visitor who reaches an answer under two methods treats it alike" {
@@ -78,7 +101,10 @@ fn model_is_above(one: Tally, other: Tally, method: Method, trial_length: Int) -
   if one.posted != other.posted { one.posted < other.posted } else { one.answer < other.answer }
 }
 
-fn model_tallies(setup: Setup, method: Method) -> List<Tally> {
+// Returns the final tallies, and how many visitors read an answer of the highest quality.
+fn model_day(setup: Setup, method: Method) -> (List<Tally>, Int) {
+  highest = setup.answers.map(answer => answer.quality).max()
+  var lucky_minutes = Set<Int>()
   var tallies =
     List.filled_by(answer_count, answer => Tally { answer, posted: setup.answers[answer].posted })
   for minute, visitor in crowd.gather(setup.seed, setup.patience) {
@@ -88,6 +114,7 @@ fn model_tallies(setup: Setup, method: Method) -> List<Tally> {
       if above >= visitor.depth { continue }
       edit counted = tallies[tally.answer]
       counted.readers += 1
+      if setup.answers[tally.answer].quality == highest { _ = lucky_minutes.add(minute) }
       standard = visitor.standards[tally.answer] else continue
       if standard > setup.answers[tally.answer].quality {
         counted.down += 1
@@ -97,7 +124,7 @@ fn model_tallies(setup: Setup, method: Method) -> List<Tally> {
     }
   }
 
-  tallies
+  (tallies, lucky_minutes.size)
 }
 
 // With so few times to choose from, answers often share a minute or queue for a trial.
@@ -112,8 +139,35 @@ table Arrival | minute: Minute {
 test "a contest agrees with the plain model" (drawn: Setup, arrivals: [Arrival; 5]) {
   var setup = copy drawn
   for id, arrival in arrivals { setup.answers[id].posted = arrival.minute }
-  contest = Contest(setup)
-  for method in Method.all {
-    expect contest.run(method).visits[day_length - 1].tallies == model_tallies(setup, method)
+  expect_as_model(setup)
+}
+
+// With so few qualities, the highest is often shared.
+table Grade | quality: Quality {
+  worthless | 0
+  good      | 99
+  perfect   | 100
+}
+
+test "a contest with several best answers agrees with the plain model" (
+  drawn: Setup,
+  arrivals: [Arrival; 5],
+  grades: [Grade; 5],
+) {
+  var setup = copy drawn
+  for id, grade in grades {
+    setup.answers[id] = day.Answer { posted: arrivals[id].minute, quality: grade.quality }
   }
+
+  expect_as_model(setup)
+}
+
+fn expect_as_model(setup: Setup) {
+  for run in Contest(setup).runs {
+    expect (run.visits[day_length - 1].tallies, run.shown) == model_day(setup, run.method)
+  }
+
+  highest = setup.answers.map(answer => answer.quality).max()
+  best = setup.answers.filter(answer => answer.quality == highest)
+  expect setup.audience() == best.map(answer => day_length - answer.posted).max()
 }

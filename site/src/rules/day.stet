@@ -21,6 +21,10 @@ pub fn Visit.reached(self, answer: AnswerId) -> Bool {
   @page[..min(@visitor.depth, @page.size)].any(tally => tally.answer == answer)
 }
 
+pub fn Visit.reached_any(self, answers: [AnswerId]) -> Bool {
+  answers.any(answer => @reached(answer))
+}
+
 pub fn Visit.reaction(self, answer: AnswerId, answers: Answers) -> Reaction {
   claim (result == :unreached) == not @reached(answer)
   claim result == :unreached or result == @visitor.opinion(answer, answers[answer].quality)

@@ -31,7 +31,7 @@ pub fn Series.add_crowd(edit self) {
   @rounds.push(Round { shown: outcome.runs.map(run => run.shown), winners: outcome.winners() })
 }
 
-// How many of each crowd's visitors the method showed the best answer to.
+// How many of each crowd's visitors the method showed a best answer to.
 pub fn Series.counts(self, method: Method) -> List<Int> {
   claim result.size == @rounds.size
   claim every at, round in @rounds { result[at] == round.shown[Int(method)] }
@@ -64,7 +64,7 @@ pub fn Series.ties(self, method: Method) -> Int {
   @rounds.count(round => round.winners.size > 1 and round.winners.has(method))
 }
 
-// The method showed the best answer to somebody, and no other showed it to more.
+// The method showed a best answer to somebody, and no other showed it to more.
 spec fn is_first(shown: [Int], method: Method) -> Bool {
   shown[Int(method)] > 0 and every count in shown { count <= shown[Int(method)] }
 }

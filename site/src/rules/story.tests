@@ -4,7 +4,7 @@ import ./contest { Contest }
 test "by raw score the first answer leads all day, and the best one ends third" {
   visits = Contest(setup).run(:raw).visits
   expect visits.all(visit => visit.position(0) == 0)
-  expect visits[959].position(setup.best()) == 2
+  expect visits[959].position(setup.earliest_best()) == 2
   expect visits[959].tallies.map(tally => (tally.up, tally.down))
     == [(322, 162), (27, 21), (122, 38), (55, 4), (2, 0)]
 }
