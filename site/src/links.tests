@@ -46,6 +46,7 @@ fn shows_day(tab: BrowserTab, setup: Setup) -> Bool {
   tab.is_visible("Crowd no. {setup.seed}")
     and tab.texts(css(".settings b")) == ["{setup.patience}%", "{setup.trial_length}"]
     and tab.texts(css(".time")) == times
+    and tab.texts(css(".who small")) == setup.answers.map(answer => "quality {answer.quality}%")
 }
 
 test "whatever befalls a link, the page shows the day that it spells or says that it's damaged" {
@@ -62,12 +63,27 @@ test "whatever befalls a link, the page shows the day that it spells or says tha
   }
 }
 
+test "a link with qualities says that it's damaged wherever it's cut short" {
+  set_time_limit(300s)
+  whole = "q-279-40-30-0-40-120-300-600-65-55-72-92-100-q"
+  tab = open_blank_tab()
+  for size in 0..whole.size {
+    tab.visit("/?day={whole[..size]}")
+    expect notice(tab) == damaged_notice
+    tab.click("Reveal their hidden quality")
+    expect shows_day(tab, story.setup)
+  }
+}
+
 test "a damaged link says so until the reader changes the day" {
   tab = open_tab(
     each(
       "/?day=279-40-200-0-10-20-40",
       "/?day=279-101-30-0-40-120-300-600",
       "/?day=279-0-30-0-40-120-300-600%E3%80%82",
+      "/?day=279-40-30-0-40-120-300-600-65-55-72-92-100-q",
+      "/?day=q-279-40-30-0-40-120-300-600-q",
+      "/?day=q-279-40-30-0-40-120-300-600-65-55-72-92-101-q",
       "/?day=",
       "/?day",
     )

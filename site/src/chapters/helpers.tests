@@ -20,6 +20,9 @@ pub fn open_on_phone(address: Str = "/") -> BrowserTab {
 // How many visitors each method is said to have shown the best answer to.
 pub fn counts(tab: BrowserTab) -> List<Text> { tab.texts(css(".count b")) }
 
+// The same, each with the number that it's out of.
+pub fn shares(tab: BrowserTab) -> List<Text> { tab.texts(css(".count > span")) }
+
 pub fn verdict(tab: BrowserTab) -> Text { tab.texts(css(".verdict h3, .verdict p")).join(" ") }
 
 // What the first screen says about the link, or "" if it says nothing.

@@ -1,12 +1,10 @@
 import test_tabs { BrowserTab, css, open_tab, wait }
-import ./helpers { notice, open_on_phone, open_revealed, verdict, waiting_notice }
+import ./helpers { notice, open_on_phone, open_revealed, shares, verdict, waiting_notice }
 
 with test_tabs
 
 const shared = "/?day=279-40-200-0-10-20-40-30"
 const skip_button = "Go straight to chapter 3"
-
-fn shares(tab: BrowserTab) -> List<Text> { tab.texts(css(".count > span")) }
 
 fn is_in_view(tab: BrowserTab, target: Str) -> Bool {
   box = tab.bounding_box(target)
@@ -14,7 +12,14 @@ fn is_in_view(tab: BrowserTab, target: Str) -> Bool {
 }
 
 test "the story's own day has no notice, even from a link" {
-  tab = open_tab(each("/", "/?day=279-40-30-0-40-120-300-600", "/?day=0279-40-30-0-40-120-300-600"))
+  tab = open_tab(
+    each(
+      "/",
+      "/?day=279-40-30-0-40-120-300-600",
+      "/?day=0279-40-30-0-40-120-300-600",
+      "/?day=q-279-40-30-0-40-120-300-600-65-55-72-92-40-q",
+    )
+  )
   expect tab.count(css("#notice")) == 0
   tab.click("Reveal their hidden quality")
   expect tab.count(css("#notice")) == 0
@@ -75,6 +80,24 @@ test "a change to any one number of the story's link is a day that's waiting" {
   var numbers: List<Int> = [279, 40, 30, 0, 40, 120, 300, 600]
   numbers[each(0..8)] += 1
   expect notice(open_tab("/?day={numbers.map(number => "{number}").join("-")}")) == waiting_notice
+}
+
+test "a day that differs only in a quality is waiting too, and shows no quality until she asks" {
+  tab = open_tab("/")
+  ballot = tab.texts(css("section"))
+  tab.visit("/?day=q-279-40-30-0-40-120-300-600-65-55-72-92-100-q")
+  expect notice(tab) == waiting_notice
+  expect tab.texts(css("section")) == ballot and not tab.has_text(css("body"), "%")
+  tab.click(skip_button)
+  expect shares(tab) == ["9 of 360", "9 of 360", "339 of 360"]
+  expect tab.texts(css(".arrival.best b")) == ["Ermao"]
+
+  // The first two chapters still tell the story.
+  expect tab.texts(css(".quality b")) == ["65%", "55%", "72%", "92%", "40%"]
+  expect tab.texts(css("#guess .best .name, #guess .best .quality small"))
+    == ["Auntie Ding", "The best"]
+  tab.type("Time of day", "959")
+  expect tab.texts(css(".seat.best .readers")) == ["112 readers"]
 }
 
 test "the reader's own day has no notice until she reloads" {

@@ -1,43 +1,57 @@
 // A setup as it's written in a link: its crowd, its patience, its trial and then its arrivals.
+// Qualities other than the story's come next, and then a `q` at each end shows that it's all there.
 import ./contest { Seed, Setup }
-import ./crowd { Patience }
+import ./crowd { Patience, Quality }
 import ./ranking { TrialLength }
-import ./story
+import ./story { has_story_qualities }
 import ./tally { Minute, answer_count }
 
 pub fn write(setup: Setup) -> Text {
-  claim spells(result, setup)
+  claim if has_story_qualities(setup) {
+    spells_short(result, setup)
+  } else {
+    spells_long(result, setup)
+  }
 
   arrivals = setup.answers.map(answer => "{answer.posted}").join("-")
-  "{setup.seed}-{setup.patience}-{setup.trial_length}-{arrivals}"
+  numbers = "{setup.seed}-{setup.patience}-{setup.trial_length}-{arrivals}"
+  if has_story_qualities(setup) { return numbers }
+  qualities = setup.answers.map(answer => "{answer.quality}").join("-")
+  "q-{numbers}-{qualities}-q"
 }
 
-// Returns none if the text is damaged. The qualities are always the story's.
+// Returns none if the text is damaged.
 pub fn parse(text: Str) -> Setup? {
-  claim if result is some(setup) { spells(text, setup) and has_story_qualities(setup) }
+  claim if result is some(setup) { spells(text, setup) }
   claim every setup: Setup {
-    if spells(text, setup) and has_story_qualities(setup) { result == setup }
+    if spells(text, setup) { result == setup }
   }
 
   claim never panics
 
-  var numbers = List<Int>()
-  for at, part in text.split('-').list() {
-    invariant numbers.size == at
-    invariant every i in 0..at { parsed_int(text.bytes.parts('-')[i]) == numbers[i] }
-
-    numbers.push(try part.to_int())
+  parts = text.split('-').list()
+  if parts.size == 8 { return parse_short(parts) }
+  if parts.size != 15 or parts[0] != "q" or parts[14] != "q" { return none }
+  var setup = try parse_short(parts[1..9])
+  for id in 0..answer_count {
+    setup.answers[id].quality = try Quality.of(try parts[9 + id].to_int())
   }
 
-  if numbers.size != 3 + answer_count { return none }
+  setup
+}
+
+// Reads the eight numbers that every link has, and gives the answers the story's qualities.
+fn parse_short(parts: [Str]) -> Setup? {
   var answers = story.setup.answers
-  for id in 0..answer_count { answers[id].posted = try Minute.of(numbers[3 + id]) }
+  for id in 0..answer_count {
+    answers[id].posted = try Minute.of(try parts[3 + id].to_int())
+  }
 
   Setup {
     answers,
-    seed: try Seed.of(numbers[0]),
-    patience: try Patience.of(numbers[1]),
-    trial_length: try TrialLength.of(numbers[2]),
+    seed: try Seed.of(try parts[0].to_int()),
+    patience: try Patience.of(try parts[1].to_int()),
+    trial_length: try TrialLength.of(try parts[2].to_int()),
   }
 }
 
@@ -52,7 +66,7 @@ pub fn OpenDay.new(day: Str?) -> OpenDay {
 
   // A link that spells a day opens it, and is never called damaged.
   claim every setup: Setup {
-    if day is some(text) and spells(text, setup) and has_story_qualities(setup) {
+    if day is some(text) and spells(text, setup) {
       result.setup == setup and not result.is_link_damaged
     }
   }
@@ -76,21 +90,42 @@ pub fn OpenDay.change(edit self, next: Setup) {
 }
 
 // A link opens the very day that it was written for.
-pub proof fn reads_back(setup: Setup) {
-  require has_story_qualities(setup)
+pub proof fn reads_back(setup: Setup) { claim parse(write(setup)) == setup }
 
-  claim parse(write(setup)) == setup
-}
+// A link with qualities never passes for another day, wherever it's cut short.
+pub proof fn cut_short_is_damaged(setup: Setup, text: Str) {
+  require not has_story_qualities(setup)
+  require write(setup).starts_with(text) and text.size < write(setup).size
 
-spec fn has_story_qualities(setup: Setup) -> Bool {
-  every id in 0..answer_count { setup.answers[id].quality == story.setup.answers[id].quality }
+  claim OpenDay(text).is_link_damaged
 }
 
 spec fn spells(text: [u8], setup: Setup) -> Bool {
+  spells_short(text, setup) or spells_long(text, setup)
+}
+
+spec fn spells_short(text: [u8], setup: Setup) -> Bool {
   parts = text.parts('-')
   parts.size == 3 + answer_count
     and parsed_int(parts[0]) == setup.seed
     and parsed_int(parts[1]) == setup.patience
     and parsed_int(parts[2]) == setup.trial_length
-    and every id in 0..answer_count { parsed_int(parts[3 + id]) == setup.answers[id].posted }
+    and every id in 0..answer_count {
+      parsed_int(parts[3 + id]) == setup.answers[id].posted
+        and setup.answers[id].quality == story.setup.answers[id].quality
+    }
+}
+
+spec fn spells_long(text: [u8], setup: Setup) -> Bool {
+  parts = text.parts('-')
+  parts.size == 15
+    and parts[0] == "q".bytes
+    and parts[14] == "q".bytes
+    and parsed_int(parts[1]) == setup.seed
+    and parsed_int(parts[2]) == setup.patience
+    and parsed_int(parts[3]) == setup.trial_length
+    and every id in 0..answer_count {
+      parsed_int(parts[4 + id]) == setup.answers[id].posted
+        and parsed_int(parts[9 + id]) == setup.answers[id].quality
+    }
 }

@@ -3,7 +3,7 @@ import ./contest { Setup }
 import ./crowd
 import ./day { Answer, Visit }
 import ./ranking { Ranking }
-import ./tally { Tally, day_length }
+import ./tally { AnswerId, Tally, day_length }
 
 pub const setup = Setup {
   answers: [
@@ -18,6 +18,12 @@ pub const setup = Setup {
   seed: 279,
   patience: 40,
   trial_length: 30,
+}
+
+pub fn has_story_qualities(other: Setup) -> Bool {
+  claim result == every id: AnswerId { other.answers[id].quality == setup.answers[id].quality }
+
+  other.answers.map(answer => answer.quality) == setup.answers.map(answer => answer.quality)
 }
 
 // The story's day as most sites would order it.
