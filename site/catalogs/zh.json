@@ -61,11 +61,11 @@
   "site/src/chapters/guess.Say.your_place: {place, selectordinal, =1 {You found the best answer.} two {You put the best answer #nd.} few {You put the best answer #rd.} other {You put the best answer #th.}}": "{place, selectordinal, =1 {你找到了最好的回答。} other {你把最好的回答排在了第 # 位。}}",
   "site/src/chapters/guess.Say.your_ranking: Your ranking": "你的排序",
   "site/src/chapters/luck.Say.average: Average": "平均",
-  "site/src/chapters/luck.Say.lead: A few early votes can decide a whole day. Keep the arrival times and settings that you chose above, and try them on other people. Each dot is one crowd.": "最初的几票就可能左右一整天。保留你在上面选的发布时间和设置，换别的人来试试。每个圆点代表一批访客。",
+  "site/src/chapters/luck.Say.lead: A few early votes can decide a whole day. Keep the qualities, arrival times and settings that you chose above, and try them on other people. Each dot is one crowd.": "最初的几票就可能左右一整天。保留你在上面选的质量、发布时间和设置，换别的人来试试。每个圆点代表一批访客。",
   "site/src/chapters/luck.Say.method: Method": "方法",
   "site/src/chapters/luck.Say.progress: {done} of {total} crowds tried": "已试 {done} 批，共 {total} 批",
   "site/src/chapters/luck.Say.results: Results for each method": "各方法的结果",
-  "site/src/chapters/luck.Say.spread: Visitors who reached the best answer": "读到最佳回答的访客数",
+  "site/src/chapters/luck.Say.spread: Visitors who reached {is_shared, select, true {a} other {the}} best answer": "读到{is_shared, select, true {最佳回答之一} other {最佳回答}}的访客数",
   "site/src/chapters/luck.Say.start: Try {total} other crowds": "再试 {total} 批访客",
   "site/src/chapters/luck.Say.ties: Tied first": "并列第一",
   "site/src/chapters/luck.Say.title: Was it just luck?": "会不会只是运气？",
@@ -73,9 +73,10 @@
   "site/src/chapters/notice.Say.damaged: This link is damaged, so what you see is the story’s own day, not the one that was sent.": "这个链接已损坏，所以你看到的是故事里原本的那一天，不是对方分享的那一天。",
   "site/src/chapters/notice.Say.skip: Go straight to chapter 3": "直接去第 3 章",
   "site/src/chapters/notice.Say.waiting: A changed day is waiting in chapter 3. Rank the answers first, or skip ahead, which reveals their hidden quality.": "有改动过的一天在第 3 章等着你。你可以先给回答排序，也可以直接跳过去，那样会揭晓隐藏的质量。",
-  "site/src/chapters/replay.Say.lead: Drag Auntie Ding’s arrival, or anyone’s. No method is told that her answer is the best. Of the visitors who come after she posts it, how many get to read it?": "拖动丁阿姨或其他人的发布时间。没有哪种方法知道她的回答最好。在她发布之后到来的访客里，有多少人能读到它？",
+  "site/src/chapters/replay.Say.lead: Set anyone’s quality, or drag their arrival. No method is told that {name} wrote the best answer. Of the visitors who come after it’s posted, how many get to read it?": "调整任何人的回答质量，或拖动发布时间。没有哪种方法知道{name}的回答最好。在它发布之后到来的访客里，有多少人能读到它？",
+  "site/src/chapters/replay.Say.lead_shared: Set anyone’s quality, or drag their arrival. No method is told that {names} each wrote a best answer. Of the visitors who come after one is posted, how many get to read one?": "调整任何人的回答质量，或拖动发布时间。没有哪种方法知道{names}的回答并列最好。在其中最早的一个发布之后到来的访客里，有多少人能读到其中之一？",
   "site/src/chapters/replay.Say.out_of: of {count}": "/ {count}",
-  "site/src/chapters/replay.Say.reached: reached the best answer": "人读到了最佳回答",
+  "site/src/chapters/replay.Say.reached: reached {is_shared, select, true {a} other {the}} best answer": "人读到了{is_shared, select, true {最佳回答之一} other {最佳回答}}",
   "site/src/chapters/replay.Say.title: Replay the same visitors, three ways": "同一批访客，三种排法",
   "site/src/chapters/replay.Say.winner: Winner": "胜出",
   "site/src/chapters/scores.Say.caption: Upvotes minus downvotes": "赞同数减反对数",
@@ -105,20 +106,20 @@
   "site/src/lab/experiments.Experiment.nobody_scrolls: Nobody scrolls": "没人往下翻",
   "site/src/lab/experiments.Experiment.original: The day you watched": "刚才那一天",
   "site/src/lab/positions.Say.lines: place on the page, top to bottom": "在页面上的位置，从上到下",
-  "site/src/lab/positions.Say.ticks: visitors who reached the best answer": "读到最佳回答的访客",
+  "site/src/lab/positions.Say.ticks: visitors who reached {is_shared, select, true {a} other {the}} best answer": "读到{is_shared, select, true {最佳回答之一} other {最佳回答}}的访客",
   "site/src/lab/settings.Say.another_crowd: Bring in another crowd": "换一批访客",
   "site/src/lab/settings.Say.crowd: Crowd no. {number}": "第 {number} 批",
   "site/src/lab/settings.Say.patience: Readers who go on to the next answer": "继续读下一个回答的比例",
   "site/src/lab/settings.Say.trial_length: Readers in a newcomer’s trial": "新回答试用期的读者数",
   "site/src/lab/verdict.Say.all_tie: All three methods tie.": "三种方法打成平手。",
-  "site/src/lab/verdict.Say.margin: {count, plural, one {# visitor} other {# visitors}} reached it, {lead} more than with {next}.": "{count, plural, other {# 位访客}}读到了它，比“{next}”多 {lead} 位。",
-  "site/src/lab/verdict.Say.no_margin: {count, plural, one {# visitor} other {# visitors}} reached it with each.": "每种方法下都有 {count, plural, other {# 位访客}}读到它。",
-  "site/src/lab/verdict.Say.nobody: No method showed anyone the best answer.": "没有一种方法让人读到最佳回答。",
-  "site/src/lab/verdict.Say.post_earlier: Try posting it earlier.": "试试让它早点发布。",
+  "site/src/lab/verdict.Say.margin: {count, plural, one {# visitor} other {# visitors}} reached {is_shared, select, true {a best answer} other {it}}, {lead} more than with {next}.": "{count, plural, other {# 位访客}}读到了{is_shared, select, true {最佳回答之一} other {它}}，比“{next}”多 {lead} 位。",
+  "site/src/lab/verdict.Say.no_margin: {count, plural, one {# visitor} other {# visitors}} reached {is_shared, select, true {a best answer} other {it}} with each.": "每种方法下都有 {count, plural, other {# 位访客}}读到{is_shared, select, true {最佳回答之一} other {它}}。",
+  "site/src/lab/verdict.Say.nobody: No method showed anyone {is_shared, select, true {a} other {the}} best answer.": "没有一种方法让人读到{is_shared, select, true {任何一个最佳回答} other {最佳回答}}。",
+  "site/src/lab/verdict.Say.post_earlier: Try posting {is_shared, select, true {one} other {it}} earlier.": "试试让{is_shared, select, true {其中之一} other {它}}早点发布。",
   "site/src/lab/verdict.Say.read_further: Try letting more readers go on to the next answer.": "试试调高“继续读下一个回答的比例”。",
   "site/src/lab/verdict.Say.tie: It’s a tie between {methods}.": "{methods}并列第一。",
   "site/src/lab/verdict.Say.verdict: The verdict": "结论",
-  "site/src/lab/verdict.Say.wins: {method} showed the best answer most often.": "“{method}”让最多的人读到了最佳回答。",
+  "site/src/lab/verdict.Say.wins: {method} showed {is_shared, select, true {a} other {the}} best answer most often.": "“{method}”让最多的人读到了{is_shared, select, true {最佳回答之一} other {最佳回答}}。",
   "site/src/lab/visitor.Say.choose: Visitor to follow": "要跟随的访客",
   "site/src/lab/visitor.Say.earlier: Earlier visitor": "前一位访客",
   "site/src/lab/visitor.Say.later: Later visitor": "后一位访客",

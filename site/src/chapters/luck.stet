@@ -13,12 +13,12 @@ import ../rules/tally { day_length }
 
 table Say                         | text: Literal? {
   title                           | `Was it just luck?`
-  lead                            | `A few early votes can decide a whole day. Keep the arrival times and settings that you chose above, and try them on other people. Each dot is one crowd.`
+  lead                            | `A few early votes can decide a whole day. Keep the qualities, arrival times and settings that you chose above, and try them on other people. Each dot is one crowd.`
   start(total: Int)               | `Try {total} other crowds`
   progress(done: Int, total: Int) | `{done} of {total} crowds tried`
   results                         | `Results for each method`
   method                          | `Method`
-  spread                          | `Visitors who reached the best answer`
+  spread(is_shared: Bool) | `Visitors who reached {is_shared, select, true {a} other {the}} best answer`
   average                         | `Average`
   wins                            | `Won`
   ties                            | `Tied first`
@@ -75,7 +75,7 @@ view Standings() {
 
   live columns = [
     data_table.column("method", say(:method), sortable: false, width: 190),
-    data_table.column("spread", say(:spread), sortable: false, has_data: false),
+    data_table.column("spread", say(:spread(state.setup.is_best_shared())), sortable: false, has_data: false),
     data_table.column("average", say(:average), width: 110, numeric: true),
     data_table.column("wins", say(:wins), width: 90, numeric: true),
     data_table.column("ties", say(:ties), width: 120, numeric: true),

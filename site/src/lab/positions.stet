@@ -7,7 +7,7 @@ import ../rules/tally { AnswerId, answer_count, day_length }
 
 table Say | text: Literal? {
   lines   | `place on the page, top to bottom`
-  ticks   | `visitors who reached the best answer`
+  ticks(is_shared: Bool) | `visitors who reached {is_shared, select, true {a} other {the}} best answer`
 }
 
 Say is translated
@@ -34,10 +34,10 @@ pub view Positions(visits: [Visit], setup: Setup) {
   </div>
 }
 
-pub view Legend() {
+pub view Legend(is_shared: Bool) {
   <p class="legend">
     <span><i class="line-sample"></i>{say(:lines)}</span>
-    <span><i class="tick-sample"></i>{say(:ticks)}</span>
+    <span><i class="tick-sample"></i>{say(:ticks(is_shared))}</span>
   </p>
 }
 

@@ -1,20 +1,20 @@
-// Says which method showed the best answer most often.
+// Says which method showed a best answer most often.
 import icons { Icon }
 import locale
 import messages
 import ../parts/methods
 import ../rules/contest { Contest, Setup }
 
-table Say                                   | text: Literal? {
-  verdict                                   | `The verdict`
-  wins(method: Text)                        | `{method} showed the best answer most often.`
-  tie(methods: Text)                        | `It’s a tie between {methods}.`
-  all_tie                                   | `All three methods tie.`
-  nobody                                    | `No method showed anyone the best answer.`
-  margin(count: Int, lead: Int, next: Text) | `{count, plural, one {# visitor} other {# visitors}} reached it, {lead} more than with {next}.`
-  no_margin(count: Int)                     | `{count, plural, one {# visitor} other {# visitors}} reached it with each.`
-  post_earlier                              | `Try posting it earlier.`
-  read_further                              | `Try letting more readers go on to the next answer.`
+table Say                                | text: Literal? {
+  verdict                                | `The verdict`
+  wins(method: Text, is_shared: Bool)    | `{method} showed {is_shared, select, true {a} other {the}} best answer most often.`
+  tie(methods: Text)                     | `It’s a tie between {methods}.`
+  all_tie                                | `All three methods tie.`
+  nobody(is_shared: Bool)                | `No method showed anyone {is_shared, select, true {a} other {the}} best answer.`
+  margin(count: Int, lead: Int, next: Text, is_shared: Bool) | `{count, plural, one {# visitor} other {# visitors}} reached {is_shared, select, true {a best answer} other {it}}, {lead} more than with {next}.`
+  no_margin(count: Int, is_shared: Bool) | `{count, plural, one {# visitor} other {# visitors}} reached {is_shared, select, true {a best answer} other {it}} with each.`
+  post_earlier(is_shared: Bool)          | `Try posting {is_shared, select, true {one} other {it}} earlier.`
+  read_further                           | `Try letting more readers go on to the next answer.`
 }
 
 Say is translated
@@ -31,9 +31,10 @@ pub view Verdict(outcome: Contest) {
 
 fn headline(outcome: Contest) -> Text {
   names = outcome.winners().map(methods.name)
+  is_shared = outcome.setup.is_best_shared()
   say(match names.size {
-    0 => :nobody
-    1 => :wins(names[0])
+    0 => :nobody(is_shared)
+    1 => :wins(names[0], is_shared)
     2 => :tie(locale.list(names))
     else => :all_tie
   })
@@ -41,12 +42,13 @@ fn headline(outcome: Contest) -> Text {
 
 fn detail(outcome: Contest) -> Text {
   winner = outcome.winners().first() else return advice(outcome.setup)
+  is_shared = outcome.setup.is_best_shared()
   most = outcome.run(winner).shown
-  second = outcome.runner_up() else return say(:no_margin(most))
-  say(:margin(most, most - outcome.run(second).shown, methods.name(second)))
+  second = outcome.runner_up() else return say(:no_margin(most, is_shared))
+  say(:margin(most, most - outcome.run(second).shown, methods.name(second), is_shared))
 }
 
 // If a best answer had an audience and still went unread, they all gave up before they got to it.
 fn advice(setup: Setup) -> Text {
-  say(if setup.audience() == 0 { :post_earlier } else { :read_further })
+  say(if setup.audience() == 0 { :post_earlier(setup.is_best_shared()) } else { :read_further })
 }

@@ -53,6 +53,8 @@ pub fn Setup.best_answers(self) -> List<AnswerId> {
   answer_ids.filter(id => @is_best(id))
 }
 
+pub fn Setup.is_best_shared(self) -> Bool { @best_answers().size > 1 }
+
 pub fn Setup.earliest_best(self) -> AnswerId {
   claim @is_best(result)
   claim every id: AnswerId {
