@@ -107,6 +107,11 @@
   "site/src/lab/experiments.Experiment.original: The day you watched": "刚才那一天",
   "site/src/lab/positions.Say.lines: place on the page, top to bottom": "在页面上的位置，从上到下",
   "site/src/lab/positions.Say.ticks: visitors who reached {is_shared, select, true {a} other {the}} best answer": "读到{is_shared, select, true {最佳回答之一} other {最佳回答}}的访客",
+  "site/src/lab/qualities.Say.as_told: Each answer’s hidden quality": "每个回答隐藏的质量",
+  "site/src/lab/qualities.Say.changed: These aren’t the story’s qualities.": "这些质量和故事里的不一样。",
+  "site/src/lab/qualities.Say.lower: Lower {name}’s quality": "调低{name}的回答质量",
+  "site/src/lab/qualities.Say.quality_of: {name}’s quality": "{name}的回答质量",
+  "site/src/lab/qualities.Say.raise: Raise {name}’s quality": "调高{name}的回答质量",
   "site/src/lab/settings.Say.another_crowd: Bring in another crowd": "换一批访客",
   "site/src/lab/settings.Say.crowd: Crowd no. {number}": "第 {number} 批",
   "site/src/lab/settings.Say.patience: Readers who go on to the next answer": "继续读下一个回答的比例",

@@ -59,6 +59,6 @@ action skip_to_replay() {
   Window.focus("replay")
   Window.scroll_to("replay")
 
-  // A slider is now where the button was, and the second half of a double tap mustn't move it.
+  // A control is now where the button was, and the second half of a double tap mustn't work it.
   await sleep(500ms)
 }

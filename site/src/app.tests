@@ -1,5 +1,5 @@
 import test_tabs { css, open_tab, wait }
-import ./chapters/helpers { counts, open_on_phone, open_revealed, verdict }
+import ./chapters/helpers { authors, counts, open_on_phone, open_revealed, verdict }
 
 with test_tabs
 
@@ -29,10 +29,16 @@ test "nothing spills out of its box when the figures are at their longest, in ei
   set_time_limit(120s)
   tab = open_revealed()
   tab.type("Time of day", "959")
+  if each(false, true) {
+    for author in authors { tab.type("{author}’s quality", "100") }
+  }
+
   if each(false, true) { tab.click("中文") }
   for width in [320, 340, 360, 390, 580, 860, 970] {
     tab.resize(width, 800)
-    for box in ["html", "section", ".panel", ".answer", ".seat", "#visitor li", ".data-table"] {
+    for box in [
+      "html", "section", ".panel", ".answer", ".seat", ".dial", "#visitor li", ".data-table",
+    ] {
       expect not tab.overflows_horizontally(css(box))
     }
   }
@@ -40,6 +46,11 @@ test "nothing spills out of its box when the figures are at their longest, in ei
 
 const sliders = [
   "Time of day",
+  "Ah Fei’s quality",
+  "Little Bao’s quality",
+  "Teacher Chen’s quality",
+  "Auntie Ding’s quality",
+  "Ermao’s quality",
   "When Ah Fei answers",
   "When Little Bao answers",
   "When Teacher Chen answers",
@@ -51,11 +62,11 @@ const sliders = [
 ]
 
 test "a finger that scrolls from any slider changes nothing, and a tap there still moves it" {
-  set_time_limit(120s)
+  set_time_limit(240s)
   tab = open_on_phone()
   expect tab.count(css("input[type=range]")) == sliders.size
   expect sliders.map(slider => tab.value(slider))
-    == ["0", "0", "40", "120", "300", "600", "40", "30", "309"]
+    == ["0", "65", "55", "72", "92", "40", "0", "40", "120", "300", "600", "40", "30", "309"]
   for slider in sliders {
     tab.focus(slider)
     (box, shown, held) = (tab.bounding_box(slider), tab.texts(css("main")), tab.value(slider))
@@ -67,7 +78,8 @@ test "a finger that scrolls from any slider changes nothing, and a tap there sti
       expect tab.texts(css("main")) == shown and tab.value(slider) == held
     }
 
-    tab.finger_down(slider, box.width * 0.9, box.height / 2.0)
+    // No slider's thumb is here to begin with.
+    tab.finger_down(slider, box.width * 0.8, box.height / 2.0)
     tab.finger_up()
     wait(1s)
     expect tab.texts(css("main")) != shown and tab.value(slider) != held

@@ -1,10 +1,8 @@
 // What chapters 3 and 4 say and mark when the best answer is another's, or is shared.
 import test_tabs { BrowserTab, css, open_tab }
-import ./chapters/helpers { counts, open_revealed, shares, verdict }
+import ./chapters/helpers { authors, counts, open_revealed, shares, verdict }
 
 with test_tabs
-
-const authors: List<Text> = ["Ah Fei", "Little Bao", "Teacher Chen", "Auntie Ding", "Ermao"]
 
 fn open_with(qualities: Str) -> BrowserTab {
   open_revealed("/?day=q-279-40-30-0-40-120-300-600-{qualities}-q")
@@ -26,6 +24,7 @@ test "each best answer is named and marked, and no other" {
   for id, author in authors {
     marks = Int(best.has("ABCDE"[id]))
     expect Int(lead(tab).contains(author)) == marks
+    expect tab.count(css(".dial.best.author-{id}")) == marks
     expect tab.count(css(".arrival.best.author-{id}")) == marks
     expect tab.count(css(".lines .best.author-{id}")) == 3 * marks
     expect tab.count(css("#visitor .best.author-{id}")) == 3 * marks

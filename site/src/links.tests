@@ -110,10 +110,11 @@ test "what leaves the day as it is leaves the notice too, and so does a reload" 
 
 test "any change ends the notice for good, even one that's undone at once" {
   tab = open_revealed("/?day=279")
-  match each(0..4) {
+  match each(0..5) {
     0 => tab.type("When Ermao answers", "0")
     1 => tab.type("Readers who go on to the next answer", "45")
     2 => tab.type("Readers in a newcomer’s trial", "35")
+    3 => tab.type("Ermao’s quality", "41")
     else => tab.click("Bring in another crowd")
   }
 

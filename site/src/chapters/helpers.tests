@@ -1,5 +1,7 @@
 import test_tabs { BrowserTab, css, open_blank_tab, open_tab }
 
+pub const authors: List<Text> = ["Ah Fei", "Little Bao", "Teacher Chen", "Auntie Ding", "Ermao"]
+
 // Opens the page, and gets past its first chapter.
 pub fn open_revealed(address: Str = "/") -> BrowserTab {
   tab = open_tab(address)

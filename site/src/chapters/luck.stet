@@ -18,7 +18,7 @@ table Say                         | text: Literal? {
   progress(done: Int, total: Int) | `{done} of {total} crowds tried`
   results                         | `Results for each method`
   method                          | `Method`
-  spread(is_shared: Bool) | `Visitors who reached {is_shared, select, true {a} other {the}} best answer`
+  spread(is_shared: Bool)         | `Visitors who reached {is_shared, select, true {a} other {the}} best answer`
   average                         | `Average`
   wins                            | `Won`
   ties                            | `Tied first`
@@ -75,7 +75,12 @@ view Standings() {
 
   live columns = [
     data_table.column("method", say(:method), sortable: false, width: 190),
-    data_table.column("spread", say(:spread(state.setup.is_best_shared())), sortable: false, has_data: false),
+    data_table.column(
+      "spread",
+      say(:spread(state.setup.is_best_shared())),
+      sortable: false,
+      has_data: false,
+    ),
     data_table.column("average", say(:average), width: 110, numeric: true),
     data_table.column("wins", say(:wins), width: 90, numeric: true),
     data_table.column("ties", say(:ties), width: 120, numeric: true),

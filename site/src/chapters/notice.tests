@@ -132,6 +132,22 @@ test "a double press on the button doesn't move the slider that takes its place"
   expect tab.value("When Ah Fei answers") == "480"
 }
 
+test "a press just after the button's doesn't work one of chapter 3's buttons either" {
+  tab = open_tab(shared)
+  tab.click(skip_button)
+  for button in ["Nobody scrolls", "Raise Ah Fei’s quality"] {
+    (box, chapter) = (tab.bounding_box(button), tab.bounding_box(css("#replay")))
+    tab.point_at(css("#replay"), box.x - chapter.x + 15.0, box.y - chapter.y + 15.0)
+    tab.pointer_down()
+    tab.pointer_up()
+  }
+
+  wait(1s)
+  expect tab.address() == shared
+  tab.click("Raise Ah Fei’s quality")
+  expect tab.value("Ah Fei’s quality") == "66"
+}
+
 test "after a reload from far down a phone's page, the notice is in view" {
   tab = open_on_phone(each(shared, "/?day=279"))
   tab.resize(390, 800)

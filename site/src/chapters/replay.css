@@ -1,4 +1,8 @@
 section { outline: none }
+
+/* A control that's reached by the keys is scrolled clear of the verdict. */
+.bench :global(:is(input, button)) { scroll-margin-bottom: 9rem }
+
 .method { row-gap: 0.5rem; padding-block: 0.55rem; border-top: 1px solid var(--border) }
 h3 { display: flex; align-items: center; gap: 0.4rem; font-size: 1.2rem }
 h3 :global(svg) { color: var(--gold); fill: var(--gold) }

@@ -1,10 +1,11 @@
-// Chapter 3: the same visitors under each method, with arrival times to drag.
+// Chapter 3: the same visitors under each method, with qualities and arrival times to drag.
 import icons { Icon }
 import locale
 import messages
 import ../lab/arrivals { Arrivals }
 import ../lab/experiments { Experiments }
 import ../lab/positions { Legend, Positions }
+import ../lab/qualities { Qualities }
 import ../lab/settings { Settings }
 import ../lab/state
 import ../lab/verdict { Verdict }
@@ -14,7 +15,7 @@ import ../parts/cast
 import ../parts/chapter { Heading }
 import ../parts/methods
 import ../rules/contest { Run }
-import ../rules/tally { AnswerId }
+import ../rules/tally { AnswerId, answer_ids }
 
 table Say                  | text: Literal? {
   title                    | `Replay the same visitors, three ways`
@@ -29,12 +30,19 @@ Say is translated
 
 pub view Replay() {
   <section id="replay" class="stack" tabindex="-1">
-    <Heading number={3} title={say(:title)} lead={lead(state.setup.best_answers())}/>
+    <Heading
+      number={3}
+      title={say(:title)}
+      lead={lead(state.setup.best_answers())}
+      longest_lead={lead(answer_ids)}
+    />
     <Experiments/>
     <div class="panel">
-      <Arrivals/>
-      <div class="lane"><span></span><div><Axis/></div></div>
-      <div>
+      // The verdict can stick to the screen anywhere within this.
+      <div class="bench">
+        <Qualities/>
+        <Arrivals/>
+        <div class="lane"><span></span><div><Axis/></div></div>
         for run in state.outcome.runs { <MethodLane run={run}/> }
         <Legend is_shared={state.setup.is_best_shared()}/>
         <Verdict outcome={state.outcome}/>

@@ -5,8 +5,8 @@ import ../rules/contest { Setup }
 import ../rules/day { Visit }
 import ../rules/tally { AnswerId, answer_count, day_length }
 
-table Say | text: Literal? {
-  lines   | `place on the page, top to bottom`
+table Say                | text: Literal? {
+  lines                  | `place on the page, top to bottom`
   ticks(is_shared: Bool) | `visitors who reached {is_shared, select, true {a} other {the}} best answer`
 }
 

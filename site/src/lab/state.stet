@@ -1,6 +1,7 @@
 // The day that the reader is experimenting with. The address follows it, so a reload keeps it.
 import router
 import ../rules/contest { Contest, Setup }
+import ../rules/crowd { Quality }
 import ../rules/link { OpenDay }
 import ../rules/tally { AnswerId, Minute }
 
@@ -16,6 +17,10 @@ pub fn move_arrival(answer: AnswerId, posted: Minute) {
   var next = copy @setup
   next.answers[answer].posted = posted
   load(next)
+}
+
+pub fn set_quality(answer: AnswerId, quality: Quality) {
+  load(@setup.with_quality(answer, quality))
 }
 
 pub fn query() -> Href { router.with_current_query("?day={link.write(@setup)}") }

@@ -12,10 +12,8 @@
 h3 { color: inherit; font-size: clamp(1.1rem, 2.4vw, 1.45rem); line-height: 1.25 }
 p { color: #dccdb4; font-size: 0.95rem }
 
-/* A small screen has to show the verdict while an arrival is dragged. */
-@media (max-width: 52rem) {
-  .verdict { position: sticky; bottom: 0.5rem }
-}
+/* It has to be on the screen while a quality or an arrival is dragged. */
+.verdict { position: sticky; bottom: 0.5rem }
 
 @media (max-width: 36rem) {
   .verdict { gap: 0.6rem; padding: 0.5rem 0.7rem }

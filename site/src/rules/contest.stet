@@ -2,10 +2,9 @@
 import ./crowd { Patience, Quality, Visitor }
 import ./day { Answers, Visit }
 import ./ranking { Method, Ranking, TrialLength }
-import ./tally { AnswerId, answer_count, day_length }
+import ./tally { AnswerId, answer_count, answer_ids, day_length }
 
 const last_seed = 9999
-const answer_ids: List<AnswerId> = List.filled_by(answer_count, id => id)
 
 pub type Seed = Int where 1 <= it <= last_seed
 

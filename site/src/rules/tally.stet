@@ -8,6 +8,8 @@ pub const day_length = 960
 
 pub type AnswerId = Int where 0 <= it < answer_count
 
+pub const answer_ids: List<AnswerId> = List.filled_by(answer_count, id => id)
+
 // A number of minutes since 08:00. An answer that's posted at `day_length` has missed everyone.
 pub type Minute = Int where 0 <= it <= day_length
 
