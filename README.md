@@ -17,6 +17,10 @@ It's written in Stet, whose pages are experimental, and it has been tried only i
     stet prove
     stet release        # writes site/dist, to be served at the top of any static site
 
+## A question for the owner
+
+With Auntie Ding at 72, the ticket's case 3 gives each method 1 tie on the 100 other crowds. The page gives raw score none. The only tied crowd is no. 368, whose counts are 326, 769 and 769, and a tie has always meant a shared first place. All of that case's other figures match. Is "each method" a slip?
+
 ## Qualities and the best answer
 
 - In chapter 3 each answer's quality can be any whole number from 0 to 100. A quality is part of the day, like an arrival time: changing it clears chapter 4, and changing an arrival, a setting or the crowd keeps it.

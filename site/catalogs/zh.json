@@ -101,7 +101,9 @@
   "site/src/lab/arrivals.Say.quality: quality {percent}%": "质量 {percent}%",
   "site/src/lab/arrivals.Say.too_late: too late": "没赶上",
   "site/src/lab/experiments.Experiment.best_first: She grabs the sofa": "她抢到了沙发",
+  "site/src/lab/experiments.Experiment.close_call: A close call": "只好一点点",
   "site/src/lab/experiments.Experiment.everyone_reads: Everyone reads everything": "人人都读到底",
+  "site/src/lab/experiments.Experiment.first_is_best: The first answer is best": "第一个回答最好",
   "site/src/lab/experiments.Experiment.long_queue: A queue for long trials": "试用太久，排起长队",
   "site/src/lab/experiments.Experiment.nobody_scrolls: Nobody scrolls": "没人往下翻",
   "site/src/lab/experiments.Experiment.original: The day you watched": "刚才那一天",

@@ -56,3 +56,19 @@ test "a run that's started again after a change has none of the old day's crowds
   // When everyone reads everything, the methods tie with every crowd.
   expect tab.texts(css("#luck td b")) == ["660", "0", "100", "660", "0", "100", "660", "0", "100"]
 }
+
+test "the crowds use the reader's qualities, and changing one clears them" {
+  set_time_limit(120s)
+  (slider, quality, figures) = each(
+    ("Auntie Ding’s quality", "75", "82 1 0 197 14 0 367 85 0"),
+    ("Ah Fei’s quality", "95", "960 5 95 957 0 95 880 0 0"),
+    ("Auntie Ding’s quality", "72", "304 1 0 598 20 1 680 78 1"),
+  )
+  tab = open_revealed()
+  tab.type(slider, quality)
+  tab.click("Try 100 other crowds")
+  wait(3s)
+  expect tab.texts(css("#luck td b")).join(" ") == figures
+  tab.type(slider, "92")
+  expect tab.count(css(".dots i")) == 0 and tab.texts(css("#luck td b")).all(cell => cell == "–")
+}

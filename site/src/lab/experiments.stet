@@ -11,6 +11,8 @@ table Experiment | text: Literal? {
   nobody_scrolls | `Nobody scrolls`
   long_queue     | `A queue for long trials`
   everyone_reads | `Everyone reads everything`
+  close_call     | `A close call`
+  first_is_best  | `The first answer is best`
 }
 
 Experiment is translated
@@ -22,6 +24,8 @@ fn Experiment.setup(self) -> Setup {
     :nobody_scrolls => Setup { ..story.setup, patience: 0 }
     :long_queue => Setup { ..arriving_at([0, 10, 20, 40, 30]), trial_length: 200 }
     :everyone_reads => Setup { ..story.setup, patience: 100 }
+    :close_call => story.setup.with_quality(3, 75)
+    :first_is_best => story.setup.with_quality(0, 95)
   }
 }
 

@@ -1,5 +1,5 @@
-import test_tabs { css }
-import ../chapters/helpers { counts, open_revealed, verdict }
+import test_tabs { css, wait }
+import ../chapters/helpers { counts, open_revealed, shares, verdict }
 
 with test_tabs
 
@@ -59,4 +59,54 @@ test "visitors can come to a page with no answers" {
   expect counts(tab) == ["0", "0", "0"]
   tab.type("When Auntie Ding answers", "900")
   expect counts(tab) == ["60", "60", "60"]
+}
+
+test "the trial still wins a close call, which has a link of its own until it's undone" {
+  tab = open_revealed()
+  tab.click("A close call")
+  expect shares(tab) == ["112 of 660", "132 of 660", "599 of 660"]
+  expect tab.texts(css(".won h3")) == ["Newcomer’s trial"]
+  expect tab.is_visible("These aren’t the story’s qualities.")
+  expect tab.texts(css("#guess .best .quality b")) == ["92%"]
+  wait(1s)
+  tab.click("Copy a link to your version of the day")
+  address = "/?day=q-279-40-30-0-40-120-300-600-65-55-72-75-40-q"
+  expect tab.address() == address and (tab.copied() else "").ends_with(address)
+
+  tab.type("Auntie Ding’s quality", "92")
+  expect shares(tab) == ["112 of 660", "521 of 660", "638 of 660"]
+  expect tab.texts(css("[aria-pressed=true]")) == ["The day you watched"]
+  tab.click("Copy a link to your version of the day")
+  expect (tab.copied() else "").ends_with("/?day=279-40-30-0-40-120-300-600")
+}
+
+test "when the first answer really is best, trials only get in its way" {
+  tab = open_revealed()
+  tab.click("The first answer is best")
+  expect tab.texts(css(".arrival.best b")) == ["Ah Fei"]
+  expect tab.has_text(css("#replay > header"), "that Ah Fei wrote the best answer.")
+  expect shares(tab) == ["960 of 960", "960 of 960", "886 of 960"]
+  expect verdict(tab).starts_with("It’s a tie between Raw score and Cautious approval.")
+  tab.click("Nobody scrolls")
+  expect tab.value("Ah Fei’s quality") == "65"
+  expect shares(tab) == ["0 of 660", "0 of 660", "630 of 660"]
+}
+
+test "a ready-made day keeps none of the reader's qualities" {
+  tab = open_revealed()
+  for (day, ah_fei, auntie_ding) in [
+    ("The day you watched", 65, 92),
+    ("She grabs the sofa", 65, 92),
+    ("Nobody scrolls", 65, 92),
+    ("A queue for long trials", 65, 92),
+    ("Everyone reads everything", 65, 92),
+    ("A close call", 65, 75),
+    ("The first answer is best", 95, 92),
+  ] {
+    tab.type("Ermao’s quality", "100")
+    expect tab.count(css("[aria-pressed=true]")) == 0
+    tab.click(day)
+    expect tab.texts(css(".percent")).join(" ") == "{ah_fei}% 55% 72% {auntie_ding}% 40%"
+    expect tab.texts(css("[aria-pressed=true]")).join(" ") == day
+  }
 }

@@ -37,3 +37,10 @@ test "a crowd in which nobody reached the best answer is neither a win nor a tie
     expect series.wins(method) == 0 and series.ties(method) == 0
   }
 }
+
+// This is the only tie in the hundred crowds after the story's, with Auntie Ding at 72.
+test "a method that's behind has no part in the others' tie" {
+  series = series_of(Setup { ..story.setup.with_quality(3, 72), seed: 367 }, 1)
+  expect Method.all.map(method => series.counts(method)[0]) == [326, 769, 769]
+  expect Method.all.map(method => series.ties(method)) == [0, 1, 1]
+}
