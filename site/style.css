@@ -13,12 +13,16 @@
   --font-heading: "Iowan Old Style", Georgia, "Liberation Serif", "Songti SC", "Noto Serif CJK SC", serif;
 }
 
-/* Each answer has one color everywhere, and the best one's is gold. */
+/* Each answer has one color everywhere, and the story's best one has gold. */
 .author-0 { --color: light-dark(#c9402a, #f0705a) }
 .author-1 { --color: light-dark(#7d66a8, #ab97d6) }
 .author-2 { --color: light-dark(#2a7a78, #58b8b2) }
 .author-3 { --color: var(--gold); --on-color: #2b1d00 }
 .author-4 { --color: light-dark(#66717f, #9aa6b5) }
+
+/* Gold means best, so in chapter 3 she gives it up when she isn't, and the others gain a gold rim. */
+#replay:not(:has(.author-3.best)) .author-3 { --color: light-dark(#2563c9, #6ea4f5); --on-color: var(--card) }
+#replay .best .initial { box-shadow: inset 0 0 0 2px var(--gold) }
 
 h1, h2, h3 { font-family: var(--font-heading); text-wrap: balance }
 h3 { font-size: 1.35rem }

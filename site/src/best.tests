@@ -27,6 +27,7 @@ test "each best answer is named and marked, and no other" {
     expect tab.count(css(".dial.best.author-{id}")) == marks
     expect tab.count(css(".arrival.best.author-{id}")) == marks
     expect tab.count(css(".lines .best.author-{id}")) == 3 * marks
+    expect tab.count(css(".finish .best .author-{id}")) == 3 * marks
     expect tab.count(css("#visitor .best.author-{id}")) == 3 * marks
   }
 

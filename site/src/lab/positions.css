@@ -8,9 +8,10 @@ svg { width: 100% }
 }
 
 .lines path { fill: none; stroke: var(--color); stroke-width: 1.75; stroke-linejoin: round; vector-effect: non-scaling-stroke }
-.lines .best { stroke-width: 5 }
+.lines .best { stroke: var(--gold); stroke-width: 5 }
 
 .finish { position: absolute; top: 0; left: 100%; display: grid }
+.finish > span { display: flex }
 
 .ticks { height: 0.8rem; background: var(--background); fill: #f2bc3a }
 .ticks rect { fill: light-dark(#3a2f27, #4a4038) }

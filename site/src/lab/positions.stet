@@ -20,12 +20,17 @@ pub view Positions(visits: [Visit], setup: Setup) {
       for answer in 0..answer_count if not setup.is_best(answer) {
         <path class="author-{answer}" d={line(visits, answer)}/>
       }
+      // A best answer's line is on top, with a gold band behind it.
       for answer in @best {
-        <path class="author-{answer} best" d={line(visits, answer)}/>
+        path = line(visits, answer)
+        <path class="author-{answer} best" d={path}/>
+        <path class="author-{answer}" d={path}/>
       }
     </svg>
     <div class="finish">
-      for tally in visits[day_length - 1].page { <Badge answer={tally.answer}/> }
+      for tally in visits[day_length - 1].page {
+        <span class.best={setup.is_best(tally.answer)}><Badge answer={tally.answer}/></span>
+      }
     </div>
     <svg class="ticks" viewBox="0 0 {day_length} 1" preserveAspectRatio="none">
       <rect x={day_length - setup.audience()} width={day_length} height="1"/>
