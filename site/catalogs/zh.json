@@ -108,6 +108,7 @@
   "site/src/lab/experiments.Experiment.nobody_scrolls: Nobody scrolls": "没人往下翻",
   "site/src/lab/experiments.Experiment.original: The day you watched": "刚才那一天",
   "site/src/lab/positions.Say.lines: place on the page, top to bottom": "在页面上的位置，从上到下",
+  "site/src/lab/positions.Say.missed: visitors who didn’t": "没读到的访客",
   "site/src/lab/positions.Say.ticks: visitors who reached {is_shared, select, true {a} other {the}} best answer": "读到{is_shared, select, true {最佳回答之一} other {最佳回答}}的访客",
   "site/src/lab/qualities.Say.as_told: Each answer’s hidden quality": "每个回答隐藏的质量",
   "site/src/lab/qualities.Say.changed: These aren’t the story’s qualities.": "这些质量和故事里的不一样。",

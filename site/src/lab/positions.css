@@ -13,11 +13,13 @@ svg { width: 100% }
 .finish { position: absolute; top: 0; left: 100%; display: grid }
 .finish > span { display: flex }
 
-.ticks { height: 0.8rem; background: var(--background); fill: #f2bc3a }
-.ticks rect { fill: light-dark(#3a2f27, #4a4038) }
+.ticks, .legend { --reached: #f2bc3a; --missed: light-dark(#3a2f27, #4a4038) }
+.ticks { height: 0.8rem; background: var(--background); fill: var(--reached) }
+.ticks rect { fill: var(--missed) }
 
 .legend { display: flex; flex-wrap: wrap; justify-content: center; gap: 0 1.5rem; padding-bottom: 0.6rem; color: var(--muted-foreground); font-size: 0.8rem }
 .legend span { display: flex; align-items: center; gap: 0.4rem }
-.legend i { width: 1.5rem }
+.legend i { flex: none; width: 1.5rem }
 .line-sample { height: 4px; background: var(--gold) }
-.tick-sample { height: 0.7rem; background: repeating-linear-gradient(90deg, #3a2f27 0 3px, #f2bc3a 0 7px) }
+.reached-sample { height: 0.8rem; background: var(--reached) }
+.missed-sample { height: 0.8rem; background: var(--missed) }

@@ -8,6 +8,7 @@ import ../rules/tally { AnswerId, answer_count, day_length }
 table Say                | text: Literal? {
   lines                  | `place on the page, top to bottom`
   ticks(is_shared: Bool) | `visitors who reached {is_shared, select, true {a} other {the}} best answer`
+  missed                 | `visitors who didn’t`
 }
 
 Say is translated
@@ -42,7 +43,8 @@ pub view Positions(visits: [Visit], setup: Setup) {
 pub view Legend(is_shared: Bool) {
   <p class="legend">
     <span><i class="line-sample"></i>{say(:lines)}</span>
-    <span><i class="tick-sample"></i>{say(:ticks(is_shared))}</span>
+    <span><i class="reached-sample"></i>{say(:ticks(is_shared))}</span>
+    <span><i class="missed-sample"></i>{say(:missed)}</span>
   </p>
 }
 

@@ -36,3 +36,9 @@ test "each method's drawing is of its own day" with test_tabs {
     expect "{marks.bytes.count(letter => letter == 'M')}" == counts(tab)[at]
   }
 }
+
+test "the legend explains both of the strip's colors" with test_tabs {
+  tab = open_revealed()
+  expect tab.texts(css("span:has(> .reached-sample)")) == ["visitors who reached the best answer"]
+  expect tab.texts(css("span:has(> .missed-sample)")) == ["visitors who didn’t"]
+}
