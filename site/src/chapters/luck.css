@@ -2,15 +2,16 @@
 h3 { font-size: 1.1rem }
 b { font-size: 1.2rem }
 
-.spread { display: flex; align-items: center; gap: 0.6rem; width: 100%; min-width: 8rem; padding-block: 0.7rem; color: var(--muted-foreground) }
+.spread { width: 100%; min-width: 8rem; padding: 0.7rem 0.8rem 1.5rem; color: var(--muted-foreground) }
 
 .dots {
   position: relative;
-  flex: 1;
   height: 2.4rem;
-  border-inline: 1px solid var(--border);
   background: linear-gradient(var(--border), var(--border)) center / 100% 1px no-repeat;
 }
+
+.mark { position: absolute; height: 100%; border-left: 1px solid var(--border) }
+.mark small { position: absolute; top: calc(100% + 0.25rem); font-size: 0.7rem; white-space: nowrap; translate: -50% }
 
 .dots i {
   position: absolute;

@@ -103,12 +103,15 @@ view Standings() {
 // The dots' heights mean nothing, and only keep them from hiding each other.
 view Spread(counts: [Int]) {
   <div class="spread" aria-hidden="true">
-    <small>"0"</small>
     <div class="dots">
+      for count in 0..=day_length by day_length / 4 {
+        <span class="mark" style.left="{format.share_of_day(count)}%">
+          <small>"{count}"</small>
+        </span>
+      }
       for at, count in counts key at {
         <i style.left="{format.share_of_day(count)}%" style.top="{at * 37 % 100}%"></i>
       }
     </div>
-    <small>"{day_length}"</small>
   </div>
 }

@@ -72,3 +72,20 @@ test "the crowds use the reader's qualities, and changing one clears them" {
   tab.type(slider, "92")
   expect tab.count(css(".dots i")) == 0 and tab.texts(css("#luck td b")).all(cell => cell == "–")
 }
+
+test "each method's dots have a scale, whose numbers are in place and apart at any width" {
+  tab = open_revealed()
+  for width in [320, 390, 700, 860, 1280] {
+    tab.resize(width, 800)
+    expect tab.texts(css(".mark")).join(" ") == "0 240 480 720 960 ".repeat(3).trim()
+    dots = tab.bounding_box(css("#luck tbody tr:first-child .dots"))
+    var previous_end = 0.0
+    for quarter in 0..=4 {
+      label =
+        tab.bounding_box(css("#luck tbody tr:first-child .mark:nth-child({quarter + 1}) small"))
+      expect (label.x + label.width / 2.0 - dots.x - dots.width * F64(quarter) / 4.0).abs() < 1.5
+      expect label.x > previous_end + 3.0
+      previous_end = label.x + label.width
+    }
+  }
+}
