@@ -9,7 +9,7 @@
 }
 
 p { grid-column: 1 / -1; color: var(--muted-foreground); font-size: 0.85rem; font-weight: 600 }
-.changed { color: var(--primary) }
+.changed { color: light-dark(#c23a22, #f0705a) }
 
 .dial { display: grid; grid-template-columns: minmax(0, 1fr) auto 2.4rem auto; align-items: center; border-radius: 6px }
 .best { background: var(--gold-wash); box-shadow: -0.4rem 0 var(--gold-wash), 0.4rem 0 var(--gold-wash) }

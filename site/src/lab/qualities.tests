@@ -1,4 +1,4 @@
-import test_tabs { BrowserTab, css, wait }
+import test_tabs { BrowserTab, css, open_tab, wait }
 import ../chapters/helpers { authors, open_on_phone, open_revealed, shares }
 
 with test_tabs
@@ -82,6 +82,19 @@ test "on a phone, the verdict is in view and the slider stays put while a finger
   }
 
   expect shares(tab) == ["960 of 960", "960 of 960", "960 of 960"]
+}
+
+test "on a narrow screen, the verdict is in view and covers no control that the Tab key reaches" {
+  tab = open_tab("/?day=280-40-30-0-40-120-300-600")
+  tab.resize(390, 800)
+  tab.click("Go straight to chapter 3")
+  wait(1s)
+  tab.focus("The first answer is best")
+  for _ in 0..4 * authors.size {
+    tab.press("tab")
+    (control, verdict) = (tab.bounding_box(css(".bench :focus")), tab.bounding_box(css(".verdict")))
+    expect 0.0 <= control.y <= verdict.y - control.height and verdict.y + verdict.height <= 800.0
+  }
 }
 
 test "however many authors the opening words name, the sliders below them don't move" {
