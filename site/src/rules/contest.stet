@@ -52,7 +52,11 @@ pub fn Setup.best_answers(self) -> List<AnswerId> {
   answer_ids.filter(id => @is_best(id))
 }
 
-pub fn Setup.is_best_shared(self) -> Bool { @best_answers().size > 1 }
+pub fn Setup.is_best_shared(self) -> Bool {
+  claim result == any id: AnswerId { @is_best(id) and id != @earliest_best() }
+
+  @best_answers().size > 1
+}
 
 pub fn Setup.earliest_best(self) -> AnswerId {
   claim @is_best(result)
@@ -72,7 +76,14 @@ pub fn Setup.earliest_best(self) -> AnswerId {
 }
 
 // How many visitors come once a best answer has been posted.
-pub fn Setup.audience(self) -> Int { day_length - @answers[@earliest_best()].posted }
+pub fn Setup.audience(self) -> Int {
+  claim any id: AnswerId { @is_best(id) and result == day_length - @answers[id].posted }
+  claim every id: AnswerId {
+    if @is_best(id) { result >= day_length - @answers[id].posted }
+  }
+
+  day_length - @answers[@earliest_best()].posted
+}
 
 // One method's day. `shown` is how many of its visitors read as far as a best answer.
 pub data Run { key method: Method, visits: List<Visit>, shown: Int }
@@ -161,6 +172,7 @@ pub proof fn audience_is_the_limit(contest: Contest, method: Method) {
   claim contest.run(method).shown <= contest.setup.audience()
   claim if contest.setup.patience == 100 { contest.run(method).shown == contest.setup.audience() }
 
+  audience_so_far(contest, method, day_length)
   setup = contest.setup
   day.readers_come_after_posting(
     contest.run(method).visits,
@@ -170,6 +182,52 @@ pub proof fn audience_is_the_limit(contest: Contest, method: Method) {
     setup.earliest_best(),
     day_length,
   )
+}
+
+// By induction on the minutes, nobody reaches a best answer before the earliest is posted.
+proof fn audience_so_far(contest: Contest, method: Method, now: Int) {
+  require 0 <= now <= day_length
+
+  spec setup = contest.setup
+  spec visits = contest.run(method).visits
+  spec counted = visits[..now].count(visit => saw_a_best(visit, setup))
+  claim counted <= max(now - setup.answers[setup.earliest_best()].posted, 0)
+
+  if now > 0 {
+    audience_so_far(contest, method, now - 1)
+    prove every id: AnswerId {
+      if visits[now - 1].reached(id) { setup.answers[id].posted < now }
+    } by {
+      day.answer_appears_when_posted(
+        visits,
+        setup.ranking(method),
+        setup.answers,
+        setup.visitors(),
+        id,
+        now - 1,
+      )
+    }
+  }
+}
+
+// No best answer's reader goes uncounted, whoever wrote it. If one answer is better than all the
+// rest, the count is just its readers.
+pub proof fn no_best_answer_is_slighted(contest: Contest, method: Method, id: AnswerId) {
+  require contest.setup.is_best(id)
+
+  spec run = contest.run(method)
+  spec readers = run.visits.count(visit => visit.reached(id))
+  claim run.shown >= readers
+  claim if (every other: AnswerId { other == id or not contest.setup.is_best(other) }) {
+    run.shown == readers
+  }
+}
+
+// Changing a quality changes no visitor, all day long and however differently the votes fall.
+pub proof fn quality_changes_no_visitor(one: Contest, other: Contest, method: Method, now: Int) {
+  require differ_only_in_quality(one.setup, other.setup) and 0 <= now < day_length
+
+  claim one.run(method).visits[now].visitor == other.run(method).visits[now].visitor
 }
 
 // Ranking methods never see hidden quality. Give the answers any other qualities, and a method

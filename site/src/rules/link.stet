@@ -13,11 +13,28 @@ pub fn write(setup: Setup) -> Text {
     spells_long(result, setup)
   }
 
-  arrivals = setup.answers.map(answer => "{answer.posted}").join("-")
-  numbers = "{setup.seed}-{setup.patience}-{setup.trial_length}-{arrivals}"
+  numbers = write_numbers(setup)
   if has_story_qualities(setup) { return numbers }
-  qualities = setup.answers.map(answer => "{answer.quality}").join("-")
-  "q-{numbers}-{qualities}-q"
+  qualities = write_qualities(setup)
+  text = "q-{numbers}-{qualities}-q"
+  prove text.bytes.parts('-')
+    == ["q".bytes] + numbers.bytes.parts('-') + qualities.bytes.parts('-') + ["q".bytes]
+  prove text.bytes.parts('-')[1..9] == numbers.bytes.parts('-')
+  prove text.bytes.parts('-')[9..14] == qualities.bytes.parts('-')
+  text
+}
+
+fn write_numbers(setup: Setup) -> Text {
+  claim are_numbers(result.bytes.parts('-'), setup)
+
+  arrivals = setup.answers.map(answer => "{answer.posted}").join("-")
+  "{setup.seed}-{setup.patience}-{setup.trial_length}-{arrivals}"
+}
+
+fn write_qualities(setup: Setup) -> Text {
+  claim are_qualities(result.bytes.parts('-'), setup)
+
+  setup.answers.map(answer => "{answer.quality}").join("-")
 }
 
 // Returns none if the text is damaged.
@@ -30,9 +47,9 @@ pub fn parse(text: Str) -> Setup? {
   claim never panics
 
   parts = text.split('-').list()
-  if parts.size == 8 { return parse_short(parts) }
+  if parts.size == 8 { return parse_numbers(parts) }
   if parts.size != 15 or parts[0] != "q" or parts[14] != "q" { return none }
-  var setup = try parse_short(parts[1..9])
+  var setup = try parse_numbers(parts[1..9])
   for id in 0..answer_count {
     setup.answers[id].quality = try Quality.of(try parts[9 + id].to_int())
   }
@@ -41,7 +58,7 @@ pub fn parse(text: Str) -> Setup? {
 }
 
 // Reads the eight numbers that every link has, and gives the answers the story's qualities.
-fn parse_short(parts: [Str]) -> Setup? {
+fn parse_numbers(parts: [Str]) -> Setup? {
   var answers = story.setup.answers
   for id in 0..answer_count {
     answers[id].posted = try Minute.of(try parts[3 + id].to_int())
@@ -98,6 +115,49 @@ pub proof fn cut_short_is_damaged(setup: Setup, text: Str) {
   require write(setup).starts_with(text) and text.size < write(setup).size
 
   claim OpenDay(text).is_link_damaged
+
+  spec whole = write(setup).bytes
+  has_both_ends(whole, setup)
+  if parse(text) is some(other) {
+    if spells_long(text, other) {
+      prove whole == text.bytes + whole[text.size..]
+      nothing_follows(text, other, whole[text.size..], setup)
+    } else {
+      starts_with_number(text, other)
+    }
+  }
+}
+
+proof fn has_both_ends(text: [u8], setup: Setup) {
+  require spells_long(text, setup)
+
+  claim text.size >= 2 and text[0] == 'q' and text == text[..text.size - 2] + "-q".bytes
+
+  parts_rejoin(text, text.parts('-'), "-")
+}
+
+proof fn starts_with_number(text: [u8], setup: Setup) {
+  require spells_short(text, setup)
+
+  claim text.size > 0 and text[0] != 'q'
+
+  parts_rejoin(text, text.parts('-'), "-")
+}
+
+// Whatever is added after the last `q` either makes more parts or spoils that one.
+proof fn nothing_follows(text: [u8], one: Setup, rest: [u8], other: Setup) {
+  require spells_long(text, one) and spells_long(text + rest, other)
+
+  claim rest.size == 0
+
+  has_both_ends(text, one)
+  spec front = text[..text.size - 2]
+  spec last = "q".bytes + rest
+  parts_join(front, '-', "q")
+  parts_join(front, '-', last)
+  prove text + rest == front + "-".bytes + last
+  prove last.parts('-') == ["q".bytes]
+  parts_rejoin(last, last.parts('-'), "-")
 }
 
 spec fn spells(text: [u8], setup: Setup) -> Bool {
@@ -105,27 +165,27 @@ spec fn spells(text: [u8], setup: Setup) -> Bool {
 }
 
 spec fn spells_short(text: [u8], setup: Setup) -> Bool {
-  parts = text.parts('-')
-  parts.size == 3 + answer_count
-    and parsed_int(parts[0]) == setup.seed
-    and parsed_int(parts[1]) == setup.patience
-    and parsed_int(parts[2]) == setup.trial_length
-    and every id in 0..answer_count {
-      parsed_int(parts[3 + id]) == setup.answers[id].posted
-        and setup.answers[id].quality == story.setup.answers[id].quality
-    }
+  are_numbers(text.parts('-'), setup) and has_story_qualities(setup)
 }
 
 spec fn spells_long(text: [u8], setup: Setup) -> Bool {
   parts = text.parts('-')
   parts.size == 15
     and parts[0] == "q".bytes
+    and are_numbers(parts[1..9], setup)
+    and are_qualities(parts[9..14], setup)
     and parts[14] == "q".bytes
-    and parsed_int(parts[1]) == setup.seed
-    and parsed_int(parts[2]) == setup.patience
-    and parsed_int(parts[3]) == setup.trial_length
-    and every id in 0..answer_count {
-      parsed_int(parts[4 + id]) == setup.answers[id].posted
-        and parsed_int(parts[9 + id]) == setup.answers[id].quality
-    }
+}
+
+spec fn are_numbers(parts: [[u8]], setup: Setup) -> Bool {
+  parts.size == 3 + answer_count
+    and parsed_int(parts[0]) == setup.seed
+    and parsed_int(parts[1]) == setup.patience
+    and parsed_int(parts[2]) == setup.trial_length
+    and every id in 0..answer_count { parsed_int(parts[3 + id]) == setup.answers[id].posted }
+}
+
+spec fn are_qualities(parts: [[u8]], setup: Setup) -> Bool {
+  parts.size == answer_count
+    and every id in 0..answer_count { parsed_int(parts[id]) == setup.answers[id].quality }
 }
