@@ -15,13 +15,7 @@ pub fn write(setup: Setup) -> Text {
 
   numbers = write_numbers(setup)
   if has_story_qualities(setup) { return numbers }
-  qualities = write_qualities(setup)
-  text = "q-{numbers}-{qualities}-q"
-  prove text.bytes.parts('-')
-    == ["q".bytes] + numbers.bytes.parts('-') + qualities.bytes.parts('-') + ["q".bytes]
-  prove text.bytes.parts('-')[1..9] == numbers.bytes.parts('-')
-  prove text.bytes.parts('-')[9..14] == qualities.bytes.parts('-')
-  text
+  "q-{numbers}-{write_qualities(setup)}-q"
 }
 
 fn write_numbers(setup: Setup) -> Text {
@@ -118,13 +112,10 @@ pub proof fn cut_short_is_damaged(setup: Setup, text: Str) {
 
   spec whole = write(setup).bytes
   has_both_ends(whole, setup)
-  if parse(text) is some(other) {
-    if spells_long(text, other) {
-      prove whole == text.bytes + whole[text.size..]
-      nothing_follows(text, other, whole[text.size..], setup)
-    } else {
-      starts_with_number(text, other)
-    }
+
+  // What's left is empty or starts with a `q`, so only the long form could be read in it.
+  if parse(text) is some(other) and spells_long(text, other) {
+    nothing_follows(text, other, whole[text.size..], setup)
   }
 }
 
@@ -132,16 +123,6 @@ proof fn has_both_ends(text: [u8], setup: Setup) {
   require spells_long(text, setup)
 
   claim text.size >= 2 and text[0] == 'q' and text == text[..text.size - 2] + "-q".bytes
-
-  parts_rejoin(text, text.parts('-'), "-")
-}
-
-proof fn starts_with_number(text: [u8], setup: Setup) {
-  require spells_short(text, setup)
-
-  claim text.size > 0 and text[0] != 'q'
-
-  parts_rejoin(text, text.parts('-'), "-")
 }
 
 // Whatever is added after the last `q` either makes more parts or spoils that one.
@@ -153,11 +134,7 @@ proof fn nothing_follows(text: [u8], one: Setup, rest: [u8], other: Setup) {
   has_both_ends(text, one)
   spec front = text[..text.size - 2]
   spec last = "q".bytes + rest
-  parts_join(front, '-', "q")
   parts_join(front, '-', last)
-  prove text + rest == front + "-".bytes + last
-  prove last.parts('-') == ["q".bytes]
-  parts_rejoin(last, last.parts('-'), "-")
 }
 
 spec fn spells(text: [u8], setup: Setup) -> Bool {
