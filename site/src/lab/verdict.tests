@@ -14,19 +14,21 @@ test "the reader isn't told to post the best answer before 08:00" with test_tabs
 // Pushes the slider that the advice names as far as it goes.
 fn follow(advice: Str, edit setup: Setup) {
   match advice {
-    "Try posting it earlier." => setup.answers[setup.earliest_best()].posted = 0
+    "Try posting it earlier." | "Try posting one earlier." =>
+      setup.answers[setup.earliest_best()].posted = 0
     "Try letting more readers go on to the next answer." => setup.patience = 100
     else => panic("this advice names no slider")
   }
 }
 
-test "advice can always be taken, and taking it twice at most gets the best answer read" (
+test "advice can always be taken, and taking it twice at most gets a best answer read" (
   drawn: Setup,
 ) with Intl = messages.English {} {
   var setup = Setup { ..drawn, patience: 0, trial_length: each(0, 200) }
   for id, answer in story.setup.answers { setup.answers[id].quality = answer.quality }
   setup.answers[0].posted = 0
   setup.answers[setup.earliest_best()].posted = each(Minute(0), Minute(950), Minute(960))
+  if each(false, true) { setup.answers[4] = setup.answers[3] }
   for _ in 0..2 {
     outcome = Contest(setup)
     if not outcome.winners().is_empty() { return }
