@@ -4,7 +4,7 @@ A web page that shows why good late answers go unseen. On New Year's Eve someone
 
 1. **Rank** the answers from their votes, then reveal their hidden quality.
 2. **Watch** the day that produced those votes, a visitor at a time.
-3. **Replay** it under raw score, cautious approval and a newcomer's trial. Drag any answer's arrival or set its quality, and the verdict follows. You can also change the visitors' patience, the trial and the crowd, or follow one visitor through all three pages.
+3. **Replay** it under raw score, cautious approval and a newcomer's trial. Drag any answer's arrival or set its quality, and the verdict follows. You can also change the visitors' patience, the trial and the crowd, let a moderator look in every hour, or follow one visitor through all three pages.
 4. **Rule out luck** by trying your day on 100 other crowds.
 
 The address keeps your day, so you can share it. The page is in English and Simplified Chinese (`/?lang=zh`).
@@ -17,10 +17,6 @@ It's written in Stet, whose pages are experimental, and it has been tried only i
     stet prove
     stet release        # writes site/dist, to be served at the top of any static site
 
-## A question for the owner
-
-With Auntie Ding at 72, the ticket's case 3 gives each method 1 tie on the 100 other crowds. The page gives raw score none. The only tied crowd is no. 368, whose counts are 326, 769 and 769, and a tie has always meant a shared first place. All of that case's other figures match. Is "each method" a slip?
-
 ## Qualities and the best answer
 
 - In chapter 3 each answer's quality can be any whole number from 0 to 100. A quality is part of the day, like an arrival time: changing it clears chapter 4, and changing an arrival, a setting or the crowd keeps it.
@@ -29,11 +25,20 @@ With Auntie Ding at 72, the ticket's case 3 gives each method 1 tie on the 100 o
 - Every answer of the highest quality is a best answer, even one that's posted too late. Chapter 3 names and marks each of them, and no other. When there are several, chapters 3 and 4 say "a best answer".
 - A method's count is the number of visitors who reached at least one best answer, out of those who come once the earliest of them is posted.
 
+## The moderator
+
+- Chapter 3's settings have a switch, "A moderator looks in every hour". It starts off, and every ready-made day turns it off. It's part of the day: changing it clears chapter 4, whose crowds then use it, and changing a quality, an arrival, another setting or the crowd keeps it.
+- While it's on, the visitor at 08:00, 09:00 and so on to 23:00 is the moderator, in place of that minute's usual one. Nobody who comes at any other minute changes, though they may find the page in another order.
+- She reads the whole page, however little patience the others have, and votes on every answer there: up for a quality of 70 or more, and otherwise down.
+- She counts as one visitor. Her vote weighs the same as anyone's, she's one of a trial's readers, and she's in a method's count if a best answer has been posted.
+- "One visitor, three pages" says when the visitor is the moderator, and shows what she did. Chapters 1 and 2 tell the story's day, without her.
+
 ## Opening a link
 
-- A day with the story's qualities is written as eight numbers: the crowd, the patience, the trial and the five arrivals. Any other day has a `q`, those eight, the five qualities from Ah Fei to Ermao, and another `q`, as in `/?day=q-279-40-30-0-40-120-300-600-65-55-72-75-40-q`. That form may hold the story's qualities too. It's damaged if it lacks either `q`, or has a number too few, too many or out of range, and so wherever it's cut short. A link that loses only what follows the last `q`, such as `&lang=zh`, still has its whole day, and opens it.
+- A day with the story's qualities and no moderator is written as eight numbers: the crowd, the patience, the trial and the five arrivals. With other qualities it has a `q`, those eight, the five qualities from Ah Fei to Ermao, and another `q`, as in `/?day=q-279-40-30-0-40-120-300-600-65-55-72-75-40-q`. That form may hold the story's qualities too. It's damaged if it lacks either `q`, or has a number too few, too many or out of range, and so wherever it's cut short. A link that loses only what follows the last `q`, such as `&lang=zh`, still has its whole day, and opens it.
+- A day with the moderator always has that long form, with an `m` in place of each `q`, as in `/?day=m-279-40-30-900-900-900-900-900-65-55-72-92-40-m`. It's damaged in the same ways, and so is a link with an `m` at only one end.
 - `/index.html` opens just what `/` does, with any `day` and `lang`, and `/index.zh.html` opens the Chinese page. The address and a copied link keep that path.
-- If the address holds a day other than the story's, even by one quality, the first screen says that it's waiting in chapter 3, until the qualities are revealed. The reader can rank as usual, or press the notice's button, which reveals the qualities and goes to chapter 3. Chapter 1 then gives no marks, and lists the answers as they were posted, even if she had moved some. For half a second after the press, the sliders and buttons ignore a finger or a mouse, so that a double tap can't change the day.
+- If the address holds a day other than the story's, even by one quality or just the moderator, the first screen says that it's waiting in chapter 3, until the qualities are revealed. The reader can rank as usual, or press the notice's button, which reveals the qualities and goes to chapter 3. Chapter 1 then gives no marks, and lists the answers as they were posted, even if she had moved some. For half a second after the press, the sliders, buttons and switch ignore a finger or a mouse, so that a double tap can't change the day.
 - A reload is like opening the link. It keeps the day, but not the ranking or chapter 4's results. With a `day` in the address it goes back to the top, where the notice is.
 - A `day` that can't be read, even an empty one, opens the story's own day, and the first screen says that the link is damaged. That notice stays until the reader changes the day, and doesn't come back if she undoes the change.
 - **A link that has lost only a digit or two may still spell a day, and nothing can tell.** It opens the day that it spells: `/?day=279-40-30-0-40-120-300-60` posts Ermao at 09:00 in place of 18:00, and cautious approval's count falls from 521 to 251. A link with qualities can be mistaken in this way only if the digit is lost from its middle.
