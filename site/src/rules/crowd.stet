@@ -13,6 +13,9 @@ pub type Depth = Int where 1 <= it <= answer_count
 
 const voting_chance = 50
 
+// The least quality that the moderator votes up.
+pub const moderator_standard: Quality = 70
+
 pub data Visitor {
   // How many answers they read before they give up.
   depth: Depth,
@@ -31,7 +34,30 @@ pub fn Visitor.opinion(self, answer: AnswerId, quality: Quality) -> Reaction {
   if quality >= standard { :upvoted } else { :downvoted }
 }
 
-// Returns a day's visitors. A seed gives people with the same tastes, whatever their patience is.
+const moderator = Visitor { depth: answer_count, standards: [moderator_standard; answer_count] }
+
+// The day starts on the hour, at 08:00.
+pub fn is_on_the_hour(minute: Int) -> Bool { minute % 60 == 0 }
+
+// Returns who comes in each minute. The whole crowd is drawn before the moderator takes anyone's
+// place, so she uses up nobody else's luck.
+pub fn roster(seed: Int, patience: Patience, has_moderator: Bool) -> List<Visitor> {
+  spec usual = gather(seed, patience)
+  claim result.size == day_length
+  claim every minute, visitor in result {
+    visitor == if has_moderator and minute % 60 == 0 { moderator } else { usual[minute] }
+  }
+
+  var visitors = gather(seed, patience)
+  for minute in 0..day_length {
+    if has_moderator and is_on_the_hour(minute) { visitors[minute] = moderator }
+  }
+
+  visitors
+}
+
+// Returns a day's usual visitors. A seed gives people with the same tastes, whatever their
+// patience is.
 pub fn gather(seed: Int, patience: Patience) -> List<Visitor> {
   claim result.size == day_length
   claim if patience == 100 {

@@ -76,3 +76,23 @@ test "every answer has the same odds, whether its readers are patient or like an
     }
   }
 }
+
+test "the moderator takes sixteen visitors' places, and only while she's asked to" (
+  seed: u16,
+  patience: Patience,
+) {
+  (usual, watched) = (gather(seed, patience), roster(seed, patience, true))
+  expect roster(seed, patience, false) == usual and watched.size == 960
+  hours = List.filled_by(16, hour => hour * 60)
+  for minute, visitor in watched {
+    expect visitor == if hours.has(minute) { moderator } else { usual[minute] }
+  }
+}
+
+test "the moderator reads all five answers, and votes each up from a quality of 70" {
+  expect moderator.depth == 5
+  for answer in 0..answer_count {
+    expect [0, 69, 70, 100].map(quality => moderator.opinion(answer, quality))
+      == [:downvoted, :downvoted, :upvoted, :upvoted]
+  }
+}
