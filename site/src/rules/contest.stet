@@ -8,14 +8,20 @@ const last_seed = 9999
 
 pub type Seed = Int where 1 <= it <= last_seed
 
-pub data Setup { answers: Answers, seed: Seed, patience: Patience, trial_length: TrialLength }
+pub data Setup {
+  answers: Answers,
+  seed: Seed,
+  patience: Patience,
+  trial_length: TrialLength,
+  has_moderator: Bool,
+}
 
-pub fn Setup.visitors(self) -> List<Visitor> { crowd.gather(@seed, @patience) }
+pub fn Setup.visitors(self) -> List<Visitor> { crowd.roster(@seed, @patience, @has_moderator) }
 
 pub fn Setup.with_next_crowd(self) -> Setup {
   // Only the crowd changes, and none comes round again until all of the others have.
   claim result.answers == @answers and result.patience == @patience
-  claim result.trial_length == @trial_length
+  claim result.trial_length == @trial_length and result.has_moderator == @has_moderator
   claim result.seed == if @seed == last_seed { 1 } else { @seed + 1 }
 
   Setup { ..self, seed: @seed % last_seed + 1 }
@@ -99,7 +105,7 @@ pub type Contest { pub readonly setup: Setup, pub readonly runs: List<Run> }
         run.visits,
         ranking,
         @setup.answers,
-        crowd.gather(@setup.seed, @setup.patience),
+        crowd.roster(@setup.seed, @setup.patience, @setup.has_moderator),
       )
   }
   // A visitor who reaches any best answer is counted exactly once, and nobody else is counted.

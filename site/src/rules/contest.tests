@@ -85,8 +85,28 @@ test "a newcomer gets its whole trial, whatever anyone's quality is" (qualities:
 
 expect Setup { ..story.setup, seed: 9999 }.with_next_crowd().seed == 1
 
-// A plain model, written from README.md. It shares only the crowd and the formula for approval with
-// the code, and those have tests of their own.
+fn all_posted_at(minute: Minute) -> Setup {
+  var setup = Setup { ..story.setup, has_moderator: true }
+  for edit answer in setup.answers { answer.posted = minute }
+  setup
+}
+
+test "the moderator of 23:00 changes a day on which everyone answers then" {
+  late = all_posted_at(900)
+  expect counts_and_audience(Setup { ..late, has_moderator: false }) == ([20, 5, 7], 60)
+  expect counts_and_audience(late) == ([60, 47, 8], 60)
+  expect counts_and_audience(late.with_quality(0, 69)) == ([60, 47, 8], 60)
+  expect counts_and_audience(late.with_quality(0, 70)) == ([21, 34, 8], 60)
+  expect counts_and_audience(Setup { ..late, patience: 0 }) == ([1, 1, 1], 60)
+}
+
+test "the moderator changes nothing if nobody has answered by 23:00" {
+  setup = Setup { ..all_posted_at(910), has_moderator: each(false, true) }
+  expect counts_and_audience(setup) == ([12, 5, 5], 50)
+}
+
+// A plain model, written from README.md. It shares only the usual crowd and the formula for
+// approval with the code, and those have tests of their own.
 fn model_is_above(one: Tally, other: Tally, method: Method, trial_length: Int) -> Bool {
   is_new = method == :trial and one.readers < trial_length
   is_other_new = method == :trial and other.readers < trial_length
@@ -109,13 +129,14 @@ fn model_day(setup: Setup, method: Method) -> (List<Tally>, Int) {
     List.filled_by(answer_count, answer => Tally { answer, posted: setup.answers[answer].posted })
   for minute, visitor in crowd.gather(setup.seed, setup.patience) {
     page = tallies.filter(tally => tally.posted <= minute)
+    is_moderator = setup.has_moderator and (8 * 60 + minute) % 60 == 0
     for tally in page {
       above = page.count(other => model_is_above(other, tally, method, setup.trial_length))
-      if above >= visitor.depth { continue }
+      if above >= visitor.depth and not is_moderator { continue }
       edit counted = tallies[tally.answer]
       counted.readers += 1
       if setup.answers[tally.answer].quality == highest { _ = lucky_minutes.add(minute) }
-      standard = visitor.standards[tally.answer] else continue
+      standard = if is_moderator { 70 } else { visitor.standards[tally.answer] else continue }
       if standard > setup.answers[tally.answer].quality {
         counted.down += 1
       } else {
@@ -157,6 +178,20 @@ test "a contest with several best answers agrees with the plain model" (
   var setup = copy drawn
   for id, grade in grades {
     setup.answers[id] = day.Answer { posted: arrivals[id].minute, quality: grade.quality }
+  }
+
+  expect_as_model(setup)
+}
+
+test "a contest with the moderator agrees with the plain model, on each side of her standard" (
+  drawn: Setup,
+  arrivals: [Arrival; 5],
+  are_good_enough: [Bool; 5],
+) {
+  var setup = Setup { ..drawn, has_moderator: true }
+  for id, arrival in arrivals {
+    quality: Quality = if are_good_enough[id] { 70 } else { 69 }
+    setup.answers[id] = day.Answer { posted: arrival.minute, quality }
   }
 
   expect_as_model(setup)

@@ -1,5 +1,6 @@
 // A setup as it's written in a link: its crowd, its patience, its trial and then its arrivals.
-// Qualities other than the story's come next, and then a `q` at each end shows that it's all there.
+// The long form adds the qualities, and a letter at each end to show that it's all there. That's an
+// `m` for a day with the moderator, and otherwise a `q`.
 import ./contest { Seed, Setup }
 import ./crowd { Patience, Quality }
 import ./ranking { TrialLength }
@@ -7,13 +8,14 @@ import ./story { has_story_qualities }
 import ./tally { Minute, answer_count }
 
 pub fn write(setup: Setup) -> Text {
-  claim if has_story_qualities(setup) {
+  claim if has_story_qualities(setup) and not setup.has_moderator {
     spells_short(result, setup)
   } else {
     spells_long(result, setup)
   }
 
   numbers = write_numbers(setup)
+  if setup.has_moderator { return "m-{numbers}-{write_qualities(setup)}-m" }
   if has_story_qualities(setup) { return numbers }
   "q-{numbers}-{write_qualities(setup)}-q"
 }
@@ -42,8 +44,9 @@ pub fn parse(text: Str) -> Setup? {
 
   parts = text.split('-').list()
   if parts.size == 8 { return parse_numbers(parts) }
-  if parts.size != 15 or parts[0] != "q" or parts[14] != "q" { return none }
+  if parts.size != 15 or parts[0] is not ("q" | "m") or parts[14] != parts[0] { return none }
   var setup = try parse_numbers(parts[1..9])
+  setup.has_moderator = parts[0] == "m"
   for id in 0..answer_count {
     setup.answers[id].quality = try Quality.of(try parts[9 + id].to_int())
   }
@@ -51,7 +54,8 @@ pub fn parse(text: Str) -> Setup? {
   setup
 }
 
-// Reads the eight numbers that every link has, and gives the answers the story's qualities.
+// Reads the eight numbers that every link has, as a day with the story's qualities and no
+// moderator.
 fn parse_numbers(parts: [Str]) -> Setup? {
   var answers = story.setup.answers
   for id in 0..answer_count {
@@ -63,6 +67,7 @@ fn parse_numbers(parts: [Str]) -> Setup? {
     seed: try Seed.of(try parts[0].to_int()),
     patience: try Patience.of(try parts[1].to_int()),
     trial_length: try TrialLength.of(try parts[2].to_int()),
+    has_moderator: false,
   }
 }
 
@@ -103,9 +108,9 @@ pub fn OpenDay.change(edit self, next: Setup) {
 // A link opens the very day that it was written for.
 pub proof fn reads_back(setup: Setup) { claim parse(write(setup)) == setup }
 
-// A link with qualities never passes for another day, wherever it's cut short.
+// A link with qualities or the moderator never passes for another day, wherever it's cut short.
 pub proof fn cut_short_is_damaged(setup: Setup, text: Str) {
-  require not has_story_qualities(setup)
+  require setup.has_moderator or not has_story_qualities(setup)
   require write(setup).starts_with(text) and text.size < write(setup).size
 
   claim OpenDay(text).is_link_damaged
@@ -113,7 +118,7 @@ pub proof fn cut_short_is_damaged(setup: Setup, text: Str) {
   spec whole = write(setup).bytes
   has_both_ends(whole, setup)
 
-  // What's left is empty or starts with a `q`, so only the long form could be read in it.
+  // What's left is empty or starts with a letter, so only the long form could be read in it.
   if parse(text) is some(other) and spells_long(text, other) {
     nothing_follows(text, other, whole[text.size..], setup)
   }
@@ -122,10 +127,11 @@ pub proof fn cut_short_is_damaged(setup: Setup, text: Str) {
 proof fn has_both_ends(text: [u8], setup: Setup) {
   require spells_long(text, setup)
 
-  claim text.size >= 2 and text[0] == 'q' and text == text[..text.size - 2] + "-q".bytes
+  claim text.size >= 2 and text[0] == letter(setup)
+  claim text == text[..text.size - 2] + ['-', letter(setup)]
 }
 
-// Whatever is added after the last `q` either makes more parts or spoils that one.
+// Whatever is added after the last letter either makes more parts or spoils that one.
 proof fn nothing_follows(text: [u8], one: Setup, rest: [u8], other: Setup) {
   require spells_long(text, one) and spells_long(text + rest, other)
 
@@ -133,7 +139,7 @@ proof fn nothing_follows(text: [u8], one: Setup, rest: [u8], other: Setup) {
 
   has_both_ends(text, one)
   spec front = text[..text.size - 2]
-  spec last = "q".bytes + rest
+  spec last = [letter(one)] + rest
   parts_join(front, '-', last)
 }
 
@@ -142,16 +148,20 @@ spec fn spells(text: [u8], setup: Setup) -> Bool {
 }
 
 spec fn spells_short(text: [u8], setup: Setup) -> Bool {
-  are_numbers(text.parts('-'), setup) and has_story_qualities(setup)
+  are_numbers(text.parts('-'), setup) and has_story_qualities(setup) and not setup.has_moderator
 }
 
 spec fn spells_long(text: [u8], setup: Setup) -> Bool {
   parts = text.parts('-')
   parts.size == 15
-    and parts[0] == "q".bytes
+    and parts[0] == [letter(setup)]
     and are_numbers(parts[1..9], setup)
     and are_qualities(parts[9..14], setup)
-    and parts[14] == "q".bytes
+    and parts[14] == [letter(setup)]
+}
+
+spec fn letter(setup: Setup) -> u8 {
+  if setup.has_moderator { 'm' } else { 'q' }
 }
 
 spec fn are_numbers(parts: [[u8]], setup: Setup) -> Bool {

@@ -2,10 +2,16 @@ expect write(story.setup) == "279-40-30-0-40-120-300-600"
 expect write(story.setup.with_quality(3, 75)) == "q-279-40-30-0-40-120-300-600-65-55-72-75-40-q"
 expect parse("q-279-40-30-0-40-120-300-600-65-55-72-92-40-q") == story.setup
 
+const moderated = Setup { ..story.setup, has_moderator: true }
+
+expect write(moderated) == "m-279-40-30-0-40-120-300-600-65-55-72-92-40-m"
+expect write(moderated.with_quality(3, 75)) == "m-279-40-30-0-40-120-300-600-65-55-72-75-40-m"
+
 test "any day with the story's answers reads back" (drawn: Setup) {
   var setup = copy drawn
   for id, answer in story.setup.answers { setup.answers[id].quality = answer.quality }
   expect parse(write(setup)) == setup and not write(setup).has('q')
+  expect write(setup).has('m') == setup.has_moderator
 }
 
 test "a day with other qualities reads back, and no shorter part of its link does" (drawn: Setup) {
@@ -39,6 +45,15 @@ test "a damaged link is refused" {
     "q-279-40-30-0-40-120-300-961-65-55-72-92-100-q",
     "q-279-40-30-0-40-120-300-600-65-55--92-100-q",
     "q-279-40-30-0-40-120-300-600-65-55-72-92-100-q。",
+    "m-m",
+    "m-279-40-30-900-900-900-900-900-m",
+    "m-279-40-30-900-900-900-900-900-65-55-72-92-40-q",
+    "q-279-40-30-900-900-900-900-900-65-55-72-92-40-m",
+    "0-279-40-30-900-900-900-900-900-65-55-72-92-40-m",
+    "m-279-40-30-900-900-900-900-900-65-55-72-92-40-0",
+    "m-279-40-30-900-900-900-900-900-65-55-72-92-101-m",
+    "M-279-40-30-900-900-900-900-900-65-55-72-92-40-M",
+    "0-279-40-30-900-900-900-900-900-65-55-72-92-40-0",
   )
   expect parse(text) is none
 }

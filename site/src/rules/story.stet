@@ -18,6 +18,7 @@ pub const setup = Setup {
   seed: 279,
   patience: 40,
   trial_length: 30,
+  has_moderator: false,
 }
 
 pub fn has_story_qualities(other: Setup) -> Bool {
