@@ -117,6 +117,7 @@
   "site/src/lab/qualities.Say.raise: Raise {name}’s quality": "调高{name}的回答质量",
   "site/src/lab/settings.Say.another_crowd: Bring in another crowd": "换一批访客",
   "site/src/lab/settings.Say.crowd: Crowd no. {number}": "第 {number} 批",
+  "site/src/lab/settings.Say.moderator: A moderator looks in every hour": "版主每小时来看一次",
   "site/src/lab/settings.Say.patience: Readers who go on to the next answer": "继续读下一个回答的比例",
   "site/src/lab/settings.Say.trial_length: Readers in a newcomer’s trial": "新回答试用期的读者数",
   "site/src/lab/verdict.Say.all_tie: All three methods tie.": "三种方法打成平手。",

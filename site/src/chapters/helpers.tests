@@ -35,3 +35,9 @@ pub const damaged_notice =
 
 pub const waiting_notice = "A changed day is waiting in chapter 3. "
   + "Rank the answers first, or skip ahead, which reveals their hidden quality."
+
+pub const moderator_switch = "A moderator looks in every hour"
+
+// All five answer at 23:00, just as the moderator looks in for the last time.
+pub const late_day = "/?day=279-40-30-900-900-900-900-900"
+pub const moderated_late_day = "/?day=m-279-40-30-900-900-900-900-900-65-55-72-92-40-m"

@@ -1,5 +1,5 @@
 import test_tabs { css, wait }
-import ./helpers { open_revealed, verdict }
+import ./helpers { moderated_late_day, moderator_switch, open_revealed, verdict }
 
 with test_tabs
 
@@ -70,6 +70,16 @@ test "the crowds use the reader's qualities, and changing one clears them" {
   wait(3s)
   expect tab.texts(css("#luck td b")).join(" ") == figures
   tab.type(slider, "92")
+  expect tab.count(css(".dots i")) == 0 and tab.texts(css("#luck td b")).all(cell => cell == "–")
+}
+
+test "the crowds have the moderator, and turning her off clears them" {
+  set_time_limit(120s)
+  tab = open_revealed(moderated_late_day)
+  tab.click("Try 100 other crowds")
+  wait(3s)
+  expect tab.texts(css("#luck td b")).join(" ") == "46 2 60 51 37 60 10 1 0"
+  tab.click(moderator_switch)
   expect tab.count(css(".dots i")) == 0 and tab.texts(css("#luck td b")).all(cell => cell == "–")
 }
 

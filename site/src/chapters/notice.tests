@@ -1,5 +1,7 @@
 import test_tabs { BrowserTab, css, open_tab, wait }
-import ./helpers { notice, open_on_phone, open_revealed, shares, verdict, waiting_notice }
+import ./helpers {
+  moderator_switch, notice, open_on_phone, open_revealed, shares, verdict, waiting_notice,
+}
 
 with test_tabs
 
@@ -146,6 +148,20 @@ test "a press just after the button's doesn't work one of chapter 3's buttons ei
   expect tab.address() == shared
   tab.click("Raise Ah Fei’s quality")
   expect tab.value("Ah Fei’s quality") == "66"
+}
+
+test "nor does it work the moderator's switch, even by its words" {
+  tab = open_tab(shared)
+  tab.resize(1280, 2000)
+  tab.click(skip_button)
+  (box, chapter) = (tab.bounding_box(moderator_switch), tab.bounding_box(css("#replay")))
+  for is_guarded in [true, false] {
+    tab.point_at(css("#replay"), box.x - chapter.x + 80.0, box.y - chapter.y + box.height / 2.0)
+    tab.pointer_down()
+    tab.pointer_up()
+    wait(1s)
+    expect tab.is_checked(moderator_switch) == not is_guarded
+  }
 }
 
 test "after a reload from far down a phone's page, the notice is in view" {

@@ -1,5 +1,5 @@
 import test_tabs { css, wait }
-import ../chapters/helpers { counts, open_revealed, shares, verdict }
+import ../chapters/helpers { counts, moderator_switch, open_revealed, shares, verdict }
 
 with test_tabs
 
@@ -108,5 +108,15 @@ test "a ready-made day keeps none of the reader's qualities" {
     tab.click(day)
     expect tab.texts(css(".percent")).join(" ") == "{ah_fei}% 55% 72% {auntie_ding}% 40%"
     expect tab.texts(css("[aria-pressed=true]")).join(" ") == day
+  }
+}
+
+test "every ready-made day turns the moderator off" {
+  tab = open_revealed()
+  for experiment in Experiment.all {
+    tab.click(moderator_switch)
+    expect tab.is_checked(moderator_switch) and tab.count(css("[aria-pressed=true]")) == 0
+    tab.click(css(".experiments button:nth-child({Int(experiment) + 1})"))
+    expect not tab.is_checked(moderator_switch) and tab.count(css("[aria-pressed=true]")) == 1
   }
 }

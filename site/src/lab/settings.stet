@@ -8,6 +8,7 @@ import ./state
 table Say             | text: Literal? {
   patience            | `Readers who go on to the next answer`
   trial_length        | `Readers in a newcomer’s trial`
+  moderator           | `A moderator looks in every hour`
   another_crowd       | `Bring in another crowd`
   crowd(number: Text) | `Crowd no. {number}`
 }
@@ -37,6 +38,15 @@ pub view Settings() {
         position={state.setup.trial_length}
         on.slide={state.load(Setup { ..state.setup, trial_length: value })}
       />
+    </label>
+    <label>
+      <input
+        type="checkbox"
+        role="switch"
+        checked={state.setup.has_moderator}
+        on.change={state.load(Setup { ..state.setup, has_moderator: checked })}
+      />
+      {say(:moderator)}
     </label>
     <div class="row">
       <button on.click={state.load(state.setup.with_next_crowd())}>

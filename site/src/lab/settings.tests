@@ -1,0 +1,65 @@
+import test_tabs { BrowserTab, css, wait }
+import ../chapters/helpers {
+  late_day, moderated_late_day, moderator_switch, open_revealed, shares, verdict,
+}
+
+with test_tabs
+
+fn has_link(tab: BrowserTab, address: Str) -> Bool {
+  wait(1s)
+  tab.click("Copy a link to your version of the day")
+  tab.address() == address and (tab.copied() else "").ends_with(address)
+}
+
+test "the switch changes the late day's counts and its link, until it's turned off again" {
+  tab = open_revealed(late_day)
+  expect not tab.is_checked(moderator_switch) and shares(tab) == ["20 of 60", "5 of 60", "7 of 60"]
+  tab.click(moderator_switch)
+  expect tab.is_checked(moderator_switch) and shares(tab) == ["60 of 60", "47 of 60", "8 of 60"]
+  expect has_link(tab, moderated_late_day)
+  tab.press_in(moderator_switch, "space")
+  expect not tab.is_checked(moderator_switch) and shares(tab) == ["20 of 60", "5 of 60", "7 of 60"]
+  expect has_link(tab, late_day)
+}
+
+test "when nobody scrolls, the moderator alone reaches the best answer" {
+  tab = open_revealed(late_day)
+  tab.type("Readers who go on to the next answer", "0")
+  expect shares(tab) == ["0 of 60", "0 of 60", "0 of 60"] and tab.count(css(".won")) == 0
+  tab.click(moderator_switch)
+  expect shares(tab) == ["1 of 60", "1 of 60", "1 of 60"] and tab.count(css(".won")) == 3
+  expect verdict(tab) == "All three methods tie. 1 visitor reached it with each."
+}
+
+test "the switch changes no count if nobody has answered by 23:00" {
+  tab = open_revealed("/?day=m-279-40-30-910-910-910-910-910-65-55-72-92-40-m")
+  for is_on in [true, false] {
+    expect tab.is_checked(moderator_switch) == is_on
+    expect shares(tab) == ["12 of 50", "5 of 50", "5 of 50"]
+    tab.click(moderator_switch)
+  }
+}
+
+test "a quality, an arrival, a setting, the crowd and a reload all keep the moderator" {
+  tab = open_revealed()
+  expect not tab.is_checked(moderator_switch)
+  tab.click(moderator_switch)
+  tab.type("Little Bao’s quality", "99")
+  tab.type("When Little Bao answers", "50")
+  tab.type("Readers who go on to the next answer", "45")
+  tab.type("Readers in a newcomer’s trial", "35")
+  tab.click("Bring in another crowd")
+  expect has_link(tab, "/?day=m-280-45-35-0-50-120-300-600-65-99-72-92-40-m")
+  before = shares(tab)
+  tab.reload()
+  tab.click("Go straight to chapter 3")
+  expect tab.is_checked(moderator_switch) and shares(tab) == before
+}
+
+test "chapters 1 and 2 tell the story's day without the moderator" {
+  tab = open_revealed()
+  tab.type("Time of day", "900")
+  told = tab.texts(css("#guess, #watch"))
+  tab.click(moderator_switch)
+  expect told.size == 2 and tab.texts(css("#guess, #watch")) == told
+}
