@@ -6,6 +6,7 @@ import ../parts/cast { Badge }
 import ../parts/format
 import ../parts/methods
 import ../parts/slider { Slider }
+import ../rules/crowd { moderator_standard }
 import ../rules/day { Visit }
 import ../rules/ranking { Method }
 import ../rules/tally { Tally, day_length }
@@ -14,6 +15,7 @@ import ./state
 table Say                                       | text: Literal? {
   title                                         | `One visitor, three pages`
   portrait(number: Int, time: Text, depth: Int) | `Visitor {number} comes at {time}, with the patience for {depth, plural, one {# answer} other {# answers}}. They bring the same tastes to every page.`
+  moderator(number: Int, time: Text, standard: Int) | `Visitor {number}, at {time}, is the moderator. She reads every answer, and votes up for a quality of {standard}% or more, and otherwise down.`
   choose                                        | `Visitor to follow`
   earlier                                       | `Earlier visitor`
   later                                         | `Later visitor`
@@ -28,12 +30,20 @@ pub view OneVisitor() {
   // read.
   var minute = 309
   live depth = state.outcome.runs[0].visits[@minute].visitor.depth
+  live portrait = say(:portrait(@minute + 1, format.clock(@minute), @depth))
+  live moderator = say(:moderator(@minute + 1, format.clock(@minute), moderator_standard))
 
   <div id="visitor" class="panel stack">
     <header>
       <div>
         <h3>{say(:title)}</h3>
-        <p class="muted">{say(:portrait(@minute + 1, format.clock(@minute), @depth))}</p>
+        // Room is kept for the moderator's words, so that the chooser isn't pushed from under a
+        // finger.
+        <p class="muted" data-longest={if state.setup.has_moderator { @moderator } else { "" }}>
+          <span>
+            {if state.setup.is_moderator_at(@minute) { @moderator } else { @portrait }}
+          </span>
+        </p>
       </div>
       <Chooser minute={edit @minute}/>
     </header>

@@ -1,5 +1,5 @@
-import test_tabs { css }
-import ../chapters/helpers { open_revealed }
+import test_tabs { BrowserTab, css, wait }
+import ../chapters/helpers { moderated_late_day, moderator_switch, open_revealed, shares }
 
 with test_tabs
 
@@ -50,4 +50,79 @@ test "a page shows the rates that its visitor found, and how they voted" {
   expect tab.texts(css(".page-trial .best .reaction")) == ["voted down"]
   tab.type("Visitor to follow", "310")
   expect tab.texts(css(".page-trial .best .reaction")) == ["read"]
+}
+
+fn portrait(tab: BrowserTab) -> Text { tab.texts(css("#visitor header p")).join(" ") }
+
+fn votes(tab: BrowserTab, method: Method) -> Text {
+  tab.texts(css(".page-{method.name} :is(b, .reaction)")).join(" ")
+}
+
+test "the visitor of 23:00 is named as the moderator, and votes alike on all three pages" {
+  tab = open_revealed(moderated_late_day)
+  tab.type("Visitor to follow", "900")
+  expect portrait(tab)
+    == "Visitor 901, at 23:00, is the moderator. "
+      + "She reads every answer, and votes up for a quality of 70% or more, and otherwise down."
+  for method in Method.all {
+    expect votes(tab, method)
+      == "Ah Fei voted down Little Bao voted down "
+        + "Teacher Chen voted up Auntie Ding voted up Ermao voted down"
+  }
+
+  tab.click(moderator_switch)
+  expect portrait(tab).starts_with("Visitor 901 comes at 23:00, with the patience for")
+}
+
+test "the visitor of 23:01 is the same with the moderator or without her" {
+  tab = open_revealed(moderated_late_day)
+  tab.type("Visitor to follow", "901")
+  for _ in 0..2 {
+    expect portrait(tab).starts_with("Visitor 902 comes at 23:01, with the patience for 2 answers.")
+    tab.click(moderator_switch)
+  }
+}
+
+test "the moderator is named on the hour, even at an empty page, and a patient visitor isn't" {
+  tab = open_revealed(moderated_late_day)
+  tab.type("Readers who go on to the next answer", "100")
+  for (minute, is_named) in [(0, true), (1, false), (59, false), (60, true), (959, false)] {
+    tab.type("Visitor to follow", "{minute}")
+    expect portrait(tab).contains("is the moderator") == is_named
+  }
+}
+
+test "the moderator votes Ah Fei down at 69, and up at 70" {
+  tab = open_revealed(moderated_late_day)
+  tab.type("Visitor to follow", "900")
+  tab.type("Ah Fei’s quality", "69")
+  expect Method.all.all(method => votes(tab, method).starts_with("Ah Fei voted down"))
+  expect shares(tab) == ["60 of 60", "47 of 60", "8 of 60"]
+  tab.click("Raise Ah Fei’s quality")
+  expect Method.all.all(method => votes(tab, method).starts_with("Ah Fei voted up"))
+  expect shares(tab) == ["21 of 60", "34 of 60", "8 of 60"]
+  expect tab.texts(css(".won h3")) == ["Cautious approval"]
+}
+
+test "the moderator's words and her switch fit, and don't move the chooser, in either language" {
+  set_time_limit(120s)
+  tab = open_revealed(moderated_late_day)
+  tab.type("Visitor to follow", "900")
+  if each(false, true) {
+    tab.click("中文")
+    wait(1s)
+    expect portrait(tab).starts_with("第 901 位访客在 23:00 到来，她是版主。")
+  }
+
+  for width in [320, 390, 580, 1280] {
+    tab.resize(width, 800)
+    for box in ["html", ".panel", ".settings label", "#visitor header p", "#visitor li"] {
+      expect not tab.overflows_horizontally(css(box))
+    }
+
+    height = tab.bounding_box(css("#visitor header")).height
+    tab.click(css(".chooser button:last-child"))
+    expect tab.bounding_box(css("#visitor header")).height == height
+    tab.click(css(".chooser button:first-child"))
+  }
 }

@@ -18,6 +18,10 @@ pub data Setup {
 
 pub fn Setup.visitors(self) -> List<Visitor> { crowd.roster(@seed, @patience, @has_moderator) }
 
+pub fn Setup.is_moderator_at(self, minute: Int) -> Bool {
+  @has_moderator and crowd.is_on_the_hour(minute)
+}
+
 pub fn Setup.with_next_crowd(self) -> Setup {
   // Only the crowd changes, and none comes round again until all of the others have.
   claim result.answers == @answers and result.patience == @patience
