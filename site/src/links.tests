@@ -1,7 +1,8 @@
 // What the page does with the address that it's opened at.
 import test_tabs { BrowserTab, css, open_blank_tab, open_tab, wait }
 import ./chapters/helpers {
-  counts, damaged_notice, notice, open_on_phone, open_revealed, waiting_notice,
+  counts, damaged_notice, moderator_switch, notice, open_on_phone, open_revealed, shares,
+  waiting_notice,
 }
 import ./parts/format
 import ./rules/contest { Setup }
@@ -45,6 +46,7 @@ fn shows_day(tab: BrowserTab, setup: Setup) -> Bool {
   times = setup.answers.map(answer => format.clock(answer.posted))
   tab.is_visible("Crowd no. {setup.seed}")
     and tab.texts(css(".settings b")) == ["{setup.patience}%", "{setup.trial_length}"]
+    and tab.is_checked(moderator_switch) == setup.has_moderator
     and tab.texts(css(".time")) == times
     and tab.texts(css(".who small")) == setup.answers.map(answer => "quality {answer.quality}%")
 }
@@ -69,6 +71,46 @@ test "a link with qualities says that it's damaged wherever it's cut short" {
   tab = open_blank_tab()
   for size in 0..whole.size {
     tab.visit("/?day={whole[..size]}")
+    expect notice(tab) == damaged_notice
+    tab.click("Reveal their hidden quality")
+    expect shows_day(tab, story.setup)
+  }
+}
+
+const moderated = "m-279-40-30-850-860-870-880-890-65-55-72-92-40-m"
+
+test "a link with the moderator is waiting, and opens with her and the story's qualities" {
+  tab = open_tab("/?day={moderated}")
+  expect notice(tab) == waiting_notice
+  tab.click("Go straight to chapter 3")
+  wait(1s)
+  expect shares(tab) == ["9 of 80", "6 of 80", "33 of 80"] and tab.is_checked(moderator_switch)
+  expect tab.texts(css(".qualities > p")) == ["Each answer’s hidden quality"]
+  tab.click("The day you watched")
+  expect shares(tab) == ["112 of 660", "521 of 660", "638 of 660"]
+  expect not tab.is_checked(moderator_switch)
+}
+
+test "it opens the same day in Chinese" {
+  tab = open_tab("/?day={moderated}&lang=zh")
+  tab.click("直接去第 3 章")
+  expect shares(tab) == ["9 / 80", "6 / 80", "33 / 80"] and tab.is_checked("版主每小时来看一次")
+}
+
+test "a day that differs from the story's only by the moderator is waiting too" {
+  expect notice(open_tab("/?day=m-279-40-30-0-40-120-300-600-65-55-72-92-40-m")) == waiting_notice
+}
+
+test "a link with the moderator is damaged if it's cut short, or lacks an m or its qualities" {
+  set_time_limit(300s)
+  misspelled: List<Text> = [
+    "m-279-40-30-900-900-900-900-900-65-55-72-92-40-q",
+    "q-279-40-30-900-900-900-900-900-65-55-72-92-40-m",
+    "m-279-40-30-900-900-900-900-900-m",
+  ]
+  tab = open_blank_tab()
+  for day in List.filled_by(moderated.size, size => "{moderated[..size]}") + misspelled {
+    tab.visit("/?day={day}")
     expect notice(tab) == damaged_notice
     tab.click("Reveal their hidden quality")
     expect shows_day(tab, story.setup)
@@ -110,11 +152,12 @@ test "what leaves the day as it is leaves the notice too, and so does a reload" 
 
 test "any change ends the notice for good, even one that's undone at once" {
   tab = open_revealed("/?day=279")
-  match each(0..5) {
+  match each(0..6) {
     0 => tab.type("When Ermao answers", "0")
     1 => tab.type("Readers who go on to the next answer", "45")
     2 => tab.type("Readers in a newcomer’s trial", "35")
     3 => tab.type("Ermao’s quality", "41")
+    4 => tab.click(moderator_switch)
     else => tab.click("Bring in another crowd")
   }
 
