@@ -2,7 +2,7 @@
 import ./crowd { Patience, Quality, Visitor }
 import ./day { Answers, Visit }
 import ./ranking { Method, Ranking, TrialLength }
-import ./tally { AnswerId, answer_count, answer_ids, day_length }
+import ./tally { AnswerId, Reaction, answer_count, answer_ids, day_length }
 
 const last_seed = 9999
 
@@ -19,6 +19,8 @@ pub data Setup {
 pub fn Setup.visitors(self) -> List<Visitor> { crowd.roster(@seed, @patience, @has_moderator) }
 
 pub fn Setup.is_moderator_at(self, minute: Int) -> Bool {
+  claim result == (@has_moderator and minute % 60 == 0)
+
   @has_moderator and crowd.is_on_the_hour(minute)
 }
 
@@ -238,6 +240,49 @@ pub proof fn quality_changes_no_visitor(one: Contest, other: Contest, method: Me
   require differ_only_in_quality(one.setup, other.setup) and 0 <= now < day_length
 
   claim one.run(method).visits[now].visitor == other.run(method).visits[now].visitor
+}
+
+// Without the moderator a day has just the usual crowd, and with her only the visitors on the hour
+// are replaced.
+pub proof fn usual_visitors_stay(contest: Contest, method: Method, now: Int) {
+  require 0 <= now < day_length and not contest.setup.is_moderator_at(now)
+
+  claim contest.run(method).visits[now].visitor
+    == crowd.gather(contest.setup.seed, contest.setup.patience)[now]
+}
+
+// The switch changes nobody who comes at any other minute, however differently the votes fall.
+pub proof fn switch_changes_nobody_else(one: Contest, other: Contest, method: Method, now: Int) {
+  require other.setup == Setup { ..one.setup, has_moderator: not one.setup.has_moderator }
+  require 0 <= now < day_length and now % 60 != 0
+
+  claim one.run(method).visits[now].visitor == other.run(method).visits[now].visitor
+}
+
+// However little patience the others have, the moderator votes on every answer that's been posted,
+// and on no other. By `day.counts_are_of_visitors`, her vote counts once, as anyone's does.
+pub proof fn moderator_votes_on_everything(
+  contest: Contest,
+  method: Method,
+  now: Int,
+  id: AnswerId,
+) {
+  require 0 <= now < day_length and contest.setup.is_moderator_at(now)
+
+  spec answers = contest.setup.answers
+  spec visits = contest.run(method).visits
+  spec vote = if answers[id].quality >= 70 { Reaction.upvoted } else { Reaction.downvoted }
+  claim visits[now].reaction(id, answers)
+    == if answers[id].posted <= now { vote } else { :unreached }
+
+  day.answer_appears_when_posted(
+    visits,
+    contest.setup.ranking(method),
+    answers,
+    contest.setup.visitors(),
+    id,
+    now,
+  )
 }
 
 // Ranking methods never see hidden quality. Give the answers any other qualities, and a method
