@@ -41,13 +41,13 @@ It's written in Stet, whose pages are experimental, and it has been tried only i
 - If the address holds a day other than the story's, even by one quality or just the moderator, the first screen says that it's waiting in chapter 3, until the qualities are revealed. The reader can rank as usual, or press the notice's button, which reveals the qualities and goes to chapter 3. Chapter 1 then gives no marks, and lists the answers as they were posted, even if she had moved some. For half a second after the press, the sliders, buttons and switch ignore a finger or a mouse, so that a double tap can't change the day.
 - A reload is like opening the link. It keeps the day, but not the ranking or chapter 4's results. With a `day` in the address it goes back to the top, where the notice is.
 - A `day` that can't be read, even an empty one, opens the story's own day, and the first screen says that the link is damaged. That notice stays until the reader changes the day, and doesn't come back if she undoes the change.
-- **A link that has lost only a digit or two may still spell a day, and nothing can tell.** It opens the day that it spells: `/?day=279-40-30-0-40-120-300-60` posts Ermao at 09:00 in place of 18:00, and cautious approval's count falls from 521 to 251. A link with qualities can be mistaken in this way only if the digit is lost from its middle.
+- **A link that has lost only a digit or two may still spell a day, and nothing can tell.** It opens the day that it spells: `/?day=279-40-30-0-40-120-300-60` posts Ermao at 09:00 in place of 18:00, and cautious approval's count falls from 521 to 251. A link in the long form can be mistaken in this way only if the digit is lost from its middle.
 - `lang=en` or `lang=zh` always wins, even on a reload, and any other `lang` is ignored. Without one, a browser whose first language is Chinese, of any region, gets Chinese, even if it was switched to English on an earlier visit. That puts `lang=zh` in the address, and so in a copied link. On a static site, English shows until the Chinese text has loaded, and any other browser gets the language that it last used here, or else English.
 - Choosing a language keeps the day and any notice, and adds no step to the history.
 
 ## The rules it keeps
 
-These hold for any arrival times, qualities, settings and crowd.
+These hold for any arrival times, qualities, settings and crowd, with the moderator or without her.
 
 | Rule | What's proved | In site/src/rules |
 |-|-|-|
@@ -62,10 +62,12 @@ It's also proved that:
 - no method's count is above the number of visitors who come once the earliest best answer is posted, and each count equals that number if nobody gives up (contest.stet)
 - a count is never below any best answer's own readers, and equals them if the place isn't shared (contest.stet)
 - the list of best answers has each answer of the highest quality once, and no other (contest.stet). Naming and marking them is only tested.
-- the day in chapters 1 and 2 is played by the same rules, under raw score (story.stet)
-- each of the other crowds gets a real contest that differs only in its visitors, and the wins, ties and averages follow from those counts (series.stet)
-- a link's text reads back as the day that it was written for, qualities and all. It has the eight-number form just when the qualities are the story's, and that form always opens with them (link.stet)
-- the `day` that's written for any other qualities is marked as damaged wherever it's cut short (link.stet)
+- while the switch is on, the visitor on each hour reaches every answer that's been posted, and votes it up if its quality is 70 or more and otherwise down. Each of those votes counts once (contest.stet, day.stet). Naming her on the page is only tested.
+- every other minute has its usual visitor, and so does every minute while the switch is off (contest.stet, crowd.stet)
+- the day in chapters 1 and 2 is played by the same rules, under raw score and without the moderator (story.stet)
+- each of the other crowds gets a real contest that differs only in its usual visitors, and the wins, ties and averages follow from those counts (series.stet)
+- a link's text reads back as the day that it was written for, with its qualities and its switch. It has the eight-number form just when the qualities are the story's and the switch is off, and that form always opens that way. The long form opens only with an `m` at each end, which turns the switch on, or a `q` at each end, which leaves it off (link.stet)
+- the `day` that's written for any other qualities, or with the moderator, is marked as damaged wherever it's cut short (link.stet)
 - an address's `day` either opens the very day that it spells, or spells none and is marked as damaged. The mark goes only with the story's own day, and lasts just until the day changes (link.stet). Showing it as a notice is only tested.
 - running a contest and reading a link never panic. `stet prove` still lists `Tally.after` as assumed to return, since a count could overflow in principle, but none does in a contest.
 
@@ -74,7 +76,7 @@ The proofs stop at the views, and they take the crowd and the formula for cautio
 - that cautious approval is Wilson's lower bound, which is tried on every count of votes that a day can bring
 - that a crowd has the stated odds, so that an answer's share of upvotes follows its quality
 - the marks for your ranking
-- that the page gives the rules your day, including each quality and the ready-made days, keeps it in the address, tries 100 crowds, and forgets them when the day changes
+- that the page gives the rules your day, including each quality, the switch and the ready-made days, keeps it in the address, tries 100 crowds, and forgets them when the day changes
 - the choice of language, and that the built site opens as plain files
 - all that's on the screen, including the notices, the verdict's wording, margin and advice, the drawings, the narration and the chapters that stay hidden
 
@@ -87,14 +89,14 @@ The Chinese text hasn't been read by a native speaker, or looked at in a Chinese
 - An answer was *shown* to a visitor if they read as far as it. It needn't have been on top. If no method showed a best answer to anyone, none is crowned. In chapter 4 such a crowd is neither a win nor a tie, though its zeros count in the averages.
 - When there's no winner, the verdict advises posting earlier if every best answer is too late, and otherwise more patient readers.
 - Chapter 2's cards show the votes and the order that each visitor left behind. Chapter 3's "One visitor, three pages" shows those that the visitor found.
-- Quality is the chance that a voter votes up. Half of an answer's readers vote, and by default four in ten go on to the next answer.
+- Among the usual visitors, quality is the chance that a voter votes up. Half of an answer's readers vote, and by default four in ten go on to the next answer.
 - Cautious approval is the lower end of Wilson's 95% interval, to the nearest millionth.
 - A trial lasts until 30 people, by default, have read the newcomer, and cautious approval then ranks it. Several newcomers queue at the top, the earliest first.
 - Any tie goes to the earlier answer. Of answers posted in the same minute, the earlier letter goes first, in a tie and in the queue for trials.
 - The story's crowd, no. 279, was picked by hand because it gives the worst answer two lucky upvotes. Its counts (112, 521 and 638) are near the averages of the next hundred crowds (98, 482 and 631).
 - The qualities and the later chapters stay hidden until you ask for them, even after a reload or from a shared link.
 - Each quality has a slider, and buttons that step it by one. They're above the arrivals, and the verdict sticks to the foot of the screen from there down, at any width.
-- Chapter 3's opening words keep room for all five names, so that a change of best answer doesn't push a slider from under a finger.
+- Chapter 3's opening words keep room for all five names, so that a change of best answer doesn't push a slider from under a finger. While the switch is on, "One visitor, three pages" keeps room for the moderator's longer description in the same way.
 - Gold marks the best answers in chapter 3: a wash on their rows, a band behind their lines and a rim on their badges. Auntie Ding's own color is gold, so there she turns blue while she isn't best.
 - On a touch screen, a tap or a sideways drag moves a slider, and scrolling over one doesn't.
 
