@@ -60,25 +60,31 @@ It's also proved that:
 
 - a page has every answer posted so far, once each, in its method's order, including its ties and the queue for trials (ranking.stet, day.stet)
 - no method's count is above the number of visitors who come once the earliest best answer is posted, and each count equals that number if nobody gives up (contest.stet)
-- a count is never below any best answer's own readers, and equals them if the place isn't shared (contest.stet)
-- the list of best answers has each answer of the highest quality once, and no other (contest.stet). Naming and marking them is only tested.
-- while the switch is on, the visitor on each hour reaches every answer that's been posted, and votes it up if its quality is 70 or more and otherwise down. Each of those votes counts once (contest.stet, day.stet). Naming her on the page is only tested.
+- a method's count is at least the number who read any one best answer, and exactly that number if only one answer is best (contest.stet)
+- the list of best answers has each answer of the highest quality once, and no other (contest.stet)
+- while the switch is on, the visitor on each hour reaches every answer that's been posted, and votes it up if its quality is 70 or more and otherwise down. Each of those votes counts once (contest.stet, day.stet)
 - every other minute has its usual visitor, and so does every minute while the switch is off (contest.stet, crowd.stet)
 - the day in chapters 1 and 2 is played by the same rules, under raw score and without the moderator (story.stet)
-- each of the other crowds gets a real contest that differs only in its usual visitors, and the wins, ties and averages follow from those counts (series.stet)
-- a link's text reads back as the day that it was written for, with its qualities and its switch. It has the eight-number form just when the qualities are the story's and the switch is off, and that form always opens that way. The long form opens only with an `m` at each end, which turns the switch on, or a `q` at each end, which leaves it off (link.stet)
-- the `day` that's written for any other qualities, or with the moderator, is marked as damaged wherever it's cut short (link.stet)
-- an address's `day` either opens the very day that it spells, or spells none and is marked as damaged. The mark goes only with the story's own day, and lasts just until the day changes (link.stet). Showing it as a notice is only tested.
-- running a contest and reading a link never panic. `stet prove` still lists `Tally.after` as assumed to return, since a count could overflow in principle, but none does in a contest.
+- each of chapter 4's crowds plays your day under all three methods, with only the crowd's number changed. The wins, ties and averages follow from those counts (series.stet)
+- comparing the methods on a day, and reading a link, never crash. `stet prove` notes that it assumes no overflow in `Tally.after`, but a day's counts are too small for one (contest.stet, link.stet)
 
-The proofs stop at the views, and they take the crowd and the formula for cautious approval as given. These are only tested:
+And of the `day` in a link (link.stet):
+
+- It reads back with the crowd's number, settings, arrivals, qualities and switch that it was written for.
+- It has the eight-number form just when the qualities are the story's and the switch is off. The long form opens only with an `m` at each end, which turns the switch on, or a `q` at each end, which leaves it off.
+- If it was written in the long form, it's marked as damaged wherever it's cut short. That isn't so for the eight-number form, nor for a digit lost from the middle of either, since what's left may spell another day.
+- If it spells a day, it opens that day. Otherwise it opens the story's own day, and is marked as damaged just until the day changes.
+
+The proofs cover the simulation and a link's text, and nothing that the browser does with them. They also take as given how a crowd is drawn, and the formula for cautious approval. So these are only tested:
 
 - that cautious approval is Wilson's lower bound, which is tried on every count of votes that a day can bring
-- that a crowd has the stated odds, so that an answer's share of upvotes follows its quality
+- that a crowd has the stated odds, so that an answer's share of upvotes follows its quality, and that another crowd's number brings other visitors
 - the marks for your ranking
-- that the page gives the rules your day, including each quality, the switch and the ready-made days, keeps it in the address, tries 100 crowds, and forgets them when the day changes
+- that the sliders, the switch and the ready-made days set the day that you chose, and that nothing else changes it
+- reading the day from the address, keeping it there, and copying its link
+- that chapter 4 tries 100 crowds, and forgets them when the day changes
 - the choice of language, and that the built site opens as plain files
-- all that's on the screen, including the notices, the verdict's wording, margin and advice, the drawings, the narration and the chapters that stay hidden
+- all that's on the screen, including the notices, the naming of the best answers and of the moderator, the verdict's wording, margin and advice, the drawings, the narration and the chapters that stay hidden
 
 The tests also compare whole contests with a plain model. No rule is left to a check at run time.
 
