@@ -35,3 +35,36 @@ I served the release build as plain files and drove it in Chromium, not on a rea
 ### For the owner to decide
 
 - A link that loses a digit can open another day with no warning, as README.md says. You accepted that for the eight-number form, where losing just the last character is enough: `/?day=279-40-200-0-10-20-40-3` gives 318, 691 and 489 in place of 180, 692 and 485. In the long form it can change who's best, and the verdict. The link with `92` cut to `9` says that a day is waiting, names Teacher Chen as best, and turns raw score's win into a tie at 60, 60 and 26. Is that worth a check digit in new links?
+
+## 2027-01-08, again, at 7e94d32
+
+Two more bugs, both where a finger that isn't aiming at a slider changes the day. The code is the same as in the review above, and I didn't repeat its three bugs or its model.
+
+I drove the release build in Chromium at full speed, with touch emulated by `Input.dispatchTouchEvent`, and not on a real phone. "The link" is the same as above.
+
+- I scrolled from the sliders at a slant, in an arc and in repeated flicks, stopped a flick with a finger, pinched, and ranked by touch.
+- I double-clicked chapter 1's two buttons on eleven sizes of screen, and changed the crowd twenty times running at seven widths, to see whether another control moves under the finger. None that changes the day did.
+- I checked chapter 2's narration against its cards at all 960 minutes, and read the Chinese text against the English.
+- I tried blocked storage, no clipboard API, Arabic, German and Hindi browsers, high contrast, a screen 300 high, links with values between a slider's steps, and 300 changes in a row. I froze the tab during chapter 4, and ran it past crowd no. 9999.
+
+### Bugs, worst first
+
+For both, open the link on a touch screen of 390 by 800, tap "Go straight to chapter 3", and wait a second. Chapter 3 shows 60, 47 and 8 of 60, and raw score wins.
+
+**1. Stopping a scroll with a finger moves the slider that's passing under it.**
+
+- Input: flick up from (195, 600), in seven moves of 30 px, 16 ms apart, and lift. 200 ms later, while the page is still gliding, put a finger down at (150, 400) for 80 ms to stop it.
+- Right: the page stops, and the day is unchanged. README.md says that scrolling over a slider doesn't move it. The browser doesn't take this touch for a tap: it sends no click, and the same touch on a button does nothing.
+- Seen: Little Bao's arrival jumped from 23:00 to 13:40. The counts became 9, 9 and 26 of 60, the trial won, and chapter 4's results were cleared. The address became `/?day=m-279-40-30-900-340-900-900-900-65-55-72-92-40-m`, and neither a reload nor Back brings the sender's day back.
+- How often: the day changed in 9 of 10 tries, once by Ah Fei's arrival instead. With the finger at 20 heights from 150 to 625, it changed in 12, sometimes by a quality.
+
+**2. Pinching to zoom over the sliders changes the day, and doesn't zoom.**
+
+- Input: scroll Auntie Ding's arrival to the middle of the screen. Put one finger on the middle of her track and, 20 ms later, one on the middle of Ermao's. Spread them straight up and down, 60 px each, and lift.
+- Right: the day is unchanged, and the page zooms, as it does for a pinch on the names or the charts. README.md says that a tap or a sideways drag moves a slider, and this is neither.
+- Seen: no zoom, and both arrivals jumped from 23:00 to 16:00. The counts became 480, 480 and 417 of 480, a tie, and the address became `/?day=m-279-40-30-900-900-900-480-480-65-55-72-92-40-m`.
+- How often: 5 of 5 tries. A diagonal pinch at 20 heights over the qualities and arrivals changed the day in 15, and zoomed in the other 5. One finger on a slider is enough, and the settings' sliders do it too.
+
+### For the owner to decide
+
+- In a high-contrast theme (`forced-colors: active`), chapter 2's "How far each visitor read" is blank, and its legend and chapter 3's have no symbols. The counts and the verdict can still be read. Nothing promises that mode. Should the page support it?
