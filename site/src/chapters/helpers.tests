@@ -38,6 +38,8 @@ pub const waiting_notice = "A changed day is waiting in chapter 3. "
 
 pub const moderator_switch = "A moderator looks in every hour"
 
+pub const moderated_story_day = "/?day=m-279-40-30-0-40-120-300-600-65-55-72-92-40-m"
+
 // All five answer at 23:00, just as the moderator looks in for the last time.
 pub const late_day = "/?day=279-40-30-900-900-900-900-900"
 pub const moderated_late_day = "/?day=m-279-40-30-900-900-900-900-900-65-55-72-92-40-m"

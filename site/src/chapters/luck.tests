@@ -1,5 +1,7 @@
 import test_tabs { css, wait }
-import ./helpers { moderated_late_day, moderator_switch, open_revealed, verdict }
+import ./helpers {
+  moderated_late_day, moderated_story_day, moderator_switch, open_revealed, verdict,
+}
 
 with test_tabs
 
@@ -81,6 +83,14 @@ test "the crowds have the moderator, and turning her off clears them" {
   expect tab.texts(css("#luck td b")).join(" ") == "46 2 60 51 37 60 10 1 0"
   tab.click(moderator_switch)
   expect tab.count(css(".dots i")) == 0 and tab.texts(css("#luck td b")).all(cell => cell == "–")
+}
+
+test "each crowd counts the moderator once" {
+  set_time_limit(120s)
+  tab = open_revealed(moderated_story_day)
+  tab.click("Try 100 other crowds")
+  wait(3s)
+  expect tab.texts(css("#luck td b")).join(" ") == "107 0 0 510 4 0 624 96 0"
 }
 
 test "each method's dots have a scale, whose numbers are in place and apart at any width" {

@@ -22,6 +22,21 @@ test "the switch changes the late day's counts and its link, until it's turned o
   expect has_link(tab, late_day)
 }
 
+test "on the story's day, the moderator counts once in each count and in what it's out of" {
+  tab = open_revealed()
+  tab.click(moderator_switch)
+  expect shares(tab) == ["110 of 650", "558 of 650", "628 of 650"]
+  expect verdict(tab)
+    == "Newcomer’s trial showed the best answer most often. "
+      + "628 visitors reached it, 70 more than with Cautious approval."
+}
+
+test "the moderator's later visits don't crown another method" {
+  tab = open_revealed("/?day=m-8622-40-30-3-694-398-593-436-65-55-72-92-40-m")
+  expect shares(tab) == ["51 of 362", "179 of 362", "204 of 362"]
+  expect tab.texts(css(".won h3")) == ["Newcomer’s trial"]
+}
+
 test "when nobody scrolls, the moderator alone reaches the best answer" {
   tab = open_revealed(late_day)
   tab.type("Readers who go on to the next answer", "0")

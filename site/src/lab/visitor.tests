@@ -1,5 +1,7 @@
 import test_tabs { BrowserTab, css, wait }
-import ../chapters/helpers { moderated_late_day, moderator_switch, open_revealed, shares }
+import ../chapters/helpers {
+  moderated_late_day, moderated_story_day, moderator_switch, open_revealed, shares,
+}
 
 with test_tabs
 
@@ -72,6 +74,28 @@ test "the visitor of 23:00 is named as the moderator, and votes alike on all thr
 
   tab.click(moderator_switch)
   expect portrait(tab).starts_with("Visitor 901 comes at 23:00, with the patience for")
+}
+
+// What the visitor did with each answer that's been posted, from Ah Fei's to Ermao's.
+fn reactions(tab: BrowserTab, method: Method) -> List<Text> {
+  [0, 1, 2, 3, 4].flat_map(id => tab.texts(css(".page-{method.name} .author-{id} .reaction")))
+}
+
+test "on a later visit the moderator votes only on what's new, and the rest says that she has" {
+  tab = open_revealed(moderated_story_day)
+  before = "already voted"
+  for method in Method.all {
+    tab.type("Visitor to follow", "300")
+    expect reactions(tab, method) == [before, before, before, "voted up"]
+    tab.type("Visitor to follow", "360")
+    expect reactions(tab, method) == [before, before, before, before]
+    tab.type("Visitor to follow", "600")
+    expect reactions(tab, method) == [before, before, before, before, "voted down"]
+  }
+
+  tab.click("中文")
+  wait(1s)
+  expect reactions(tab, :raw) == ["已投过票", "已投过票", "已投过票", "已投过票", "反对"]
 }
 
 test "the visitor of 23:01 is the same with the moderator or without her" {

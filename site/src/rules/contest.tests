@@ -105,6 +105,16 @@ test "the moderator changes nothing if nobody has answered by 23:00" {
   expect counts_and_audience(setup) == ([12, 5, 5], 50)
 }
 
+const moderated = Setup { ..story.setup, has_moderator: true }
+
+test "the moderator is one person, however often she comes" {
+  expect counts_and_audience(moderated) == ([110, 558, 628], 650)
+  expect counts_and_audience(Setup { ..moderated, patience: 0 }) == ([1, 1, 621], 650)
+  expect counts_and_audience(Setup { ..moderated, patience: 100 }) == ([650, 650, 650], 650)
+  expect counts_and_audience(Setup { ..moderated, trial_length: 200 }) == ([110, 558, 432], 650)
+  expect counts_and_audience(moderated.with_quality(0, 95)) == ([945, 945, 872], 945)
+}
+
 // A plain model, written from README.md. It shares only the usual crowd and the formula for
 // approval with the code, and those have tests of their own.
 fn model_is_above(one: Tally, other: Tally, method: Method, trial_length: Int) -> Bool {
