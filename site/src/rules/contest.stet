@@ -285,6 +285,53 @@ pub proof fn moderator_votes_on_everything(
   )
 }
 
+// The moderator is one person all day, and everyone else comes just once.
+spec fn is_same_person(setup: Setup, one: Int, other: Int) -> Bool {
+  one == other or (setup.is_moderator_at(one) and setup.is_moderator_at(other))
+}
+
+// How many different people come in the minutes before `until` that pass the test.
+spec fn people(setup: Setup, until: Int, test: fn(Int) -> Bool) -> Int {
+  range_list(0, until).count(minute => {
+    test(minute)
+      and not any earlier in 0..minute { test(earlier) and is_same_person(setup, earlier, minute) }
+  })
+}
+
+// All day long, at most one of a person's visits changes an answer's votes or its readers.
+pub proof fn nobody_votes_twice(
+  contest: Contest,
+  method: Method,
+  id: AnswerId,
+  one: Int,
+  other: Int,
+) {
+  require 0 <= one < other < day_length and is_same_person(contest.setup, one, other)
+
+  spec visits = contest.run(method).visits
+  claim visits[one].tallies[id] == day.found_at(one, visits, contest.setup.answers)[id]
+    or visits[other].tallies[id] == day.found_at(other, visits, contest.setup.answers)[id]
+}
+
+// At any time of day, an answer's readers are the people who have reached it, once each. That's the
+// number that ends a trial.
+pub proof fn readers_are_people(contest: Contest, method: Method, id: AnswerId, now: Int) {
+  require 0 <= now <= day_length
+
+  spec visits = contest.run(method).visits
+  claim day.found_at(now, visits, contest.setup.answers)[id].readers
+    == people(contest.setup, now, minute => visits[minute].reached(id))
+}
+
+// A method's count, and the number that it's out of, have each person once.
+pub proof fn nobody_is_counted_twice(contest: Contest, method: Method) {
+  spec setup = contest.setup
+  spec run = contest.run(method)
+  spec posted = setup.answers[setup.earliest_best()].posted
+  claim run.shown == people(setup, day_length, minute => saw_a_best(run.visits[minute], setup))
+  claim setup.audience() == people(setup, day_length, minute => minute >= posted)
+}
+
 // Ranking methods never see hidden quality. Give the answers any other qualities, and a method
 // shows each visitor the very same page, until some visitor has reacted differently.
 pub proof fn quality_is_hidden(one: Contest, other: Contest, method: Method, now: Int) {

@@ -131,21 +131,29 @@ fn model_is_above(one: Tally, other: Tally, method: Method, trial_length: Int) -
   if one.posted != other.posted { one.posted < other.posted } else { one.answer < other.answer }
 }
 
-// Returns the final tallies, and how many visitors read an answer of the highest quality.
+type Person = moderator | passerby(minute: Int)
+
+fn model_person(setup: Setup, minute: Int) -> Person {
+  if setup.has_moderator and (8 * 60 + minute) % 60 == 0 { :moderator } else { :passerby(minute) }
+}
+
+// Returns the final tallies, and how many people read an answer of the highest quality.
 fn model_day(setup: Setup, method: Method) -> (List<Tally>, Int) {
   highest = setup.answers.map(answer => answer.quality).max()
-  var lucky_minutes = Set<Int>()
+  var lucky = Set<Person>(), readings = Set<(Person, AnswerId)>()
   var tallies =
     List.filled_by(answer_count, answer => Tally { answer, posted: setup.answers[answer].posted })
   for minute, visitor in crowd.gather(setup.seed, setup.patience) {
     page = tallies.filter(tally => tally.posted <= minute)
-    is_moderator = setup.has_moderator and (8 * 60 + minute) % 60 == 0
+    person = model_person(setup, minute)
+    is_moderator = person == :moderator
     for tally in page {
       above = page.count(other => model_is_above(other, tally, method, setup.trial_length))
       if above >= visitor.depth and not is_moderator { continue }
+      if not readings.add((person, tally.answer)) { continue }
       edit counted = tallies[tally.answer]
       counted.readers += 1
-      if setup.answers[tally.answer].quality == highest { _ = lucky_minutes.add(minute) }
+      if setup.answers[tally.answer].quality == highest { _ = lucky.add(person) }
       standard = if is_moderator { 70 } else { visitor.standards[tally.answer] else continue }
       if standard > setup.answers[tally.answer].quality {
         counted.down += 1
@@ -155,7 +163,7 @@ fn model_day(setup: Setup, method: Method) -> (List<Tally>, Int) {
     }
   }
 
-  (tallies, lucky_minutes.size)
+  (tallies, lucky.size)
 }
 
 // With so few times to choose from, answers often share a minute or queue for a trial.
@@ -214,5 +222,10 @@ fn expect_as_model(setup: Setup) {
 
   highest = setup.answers.map(answer => answer.quality).max()
   best = setup.answers.filter(answer => answer.quality == highest)
-  expect setup.audience() == best.map(answer => day_length - answer.posted).max()
+  var audience = Set<Person>()
+  for minute in 0..day_length {
+    if best.any(answer => answer.posted <= minute) { _ = audience.add(model_person(setup, minute)) }
+  }
+
+  expect setup.audience() == audience.size
 }
