@@ -23,15 +23,15 @@ It's written in Stet, whose pages are experimental, and it has been tried only i
 - Chapters 1 and 2 and the closing lessons always tell the story's day. While any quality differs from the story's, chapter 3 says so.
 - A ready-made day replaces the whole day. Five have the story's qualities. "A close call" is the story's day with Auntie Ding at 75, and "The first answer is best" has Ah Fei at 95.
 - Every answer of the highest quality is a best answer, even one that's posted too late. Chapter 3 names and marks each of them, and no other. When there are several, chapters 3 and 4 say "a best answer".
-- A method's count is the number of visitors who reached at least one best answer, out of those who come once the earliest of them is posted.
+- A method's count is the number of people who reached at least one best answer, out of those who come once the earliest of them is posted.
 
 ## The moderator
 
 - Chapter 3's settings have a switch, "A moderator looks in every hour". It starts off, and every ready-made day turns it off. It's part of the day: changing it clears chapter 4, whose crowds then use it, and changing a quality, an arrival, another setting or the crowd keeps it.
 - While it's on, the visitor at 08:00, 09:00 and so on to 23:00 is the moderator, in place of that minute's usual one. Nobody who comes at any other minute changes, though they may find the page in another order.
-- She reads the whole page, however little patience the others have, and votes on every answer there: up for a quality of 70 or more, and otherwise down.
-- She counts as one visitor. Her vote weighs the same as anyone's, she's one of a trial's readers, and she's in a method's count if a best answer has been posted.
-- "One visitor, three pages" says when the visitor is the moderator, and shows what she did. Chapters 1 and 2 tell the story's day, without her.
+- She reads the whole page every hour, however little patience the others have. She votes on an answer only the first time that she finds it: up for a quality of 70 or more, and otherwise down.
+- She's one person, however often she comes. Her vote weighs the same as anyone's, and she's just one of an answer's readers, in a trial too. If a best answer is posted by 23:00, she's once in each method's count, and once in the number that it's out of. The strip under each chart has one tick for her, and a gap at each of her visits after that.
+- "One visitor, three pages" says when the visitor is the moderator, and shows what she did, and which answers she had already voted on. Chapters 1 and 2 tell the story's day, without her.
 
 ## Opening a link
 
@@ -51,18 +51,18 @@ These hold for any arrival times, qualities, settings and crowd, with the modera
 
 | Rule | What's proved | In site/src/rules |
 |-|-|-|
-| A visitor votes at most once on an answer, and only on one that they reached. | A visit adds at most one vote to each answer that the visitor read down to, and leaves the other answers' counts as they were. At any time, an answer's readers and votes are exactly those of the visitors so far. | day.stet, tally.stet |
+| A visitor votes at most once on an answer, and only on one that they reached. | All day long, at most one of a person's visits changes an answer's votes or readers, and the moderator is one person. That visit reached the answer, and adds at most one vote. At any time, an answer's readers are exactly the people who have reached it, and its votes are exactly theirs. | contest.stet, day.stet, tally.stet |
 | Ranking methods never see hidden quality. | Give the answers any other qualities, and each method shows the very same pages until some visitor has reacted differently. Quality decides only which way a vote goes. A page comes from the time, the method, the trial's length and the public tallies, and cautious approval from the votes alone. | contest.stet, crowd.stet, tally.stet |
 | Every method faces the same visitors. | In a comparison, each minute's visitor is the same under all three methods, with the same patience and tastes. The answers have no say in who comes, so changing a quality changes no visitor all day. | contest.stet |
-| The verdict reports which method actually showed the best answer most often. | A visitor who reaches any answer of the highest quality is counted exactly once, whoever wrote it, and nobody else is counted. The winners are just the methods that showed one to somebody and that no other beats, so a tie names them all. There's no winner exactly when nobody reached one. The runner-up is the best of the rest. | contest.stet |
+| The verdict reports which method actually showed the best answer most often. | A person who reaches any answer of the highest quality is counted exactly once, whoever wrote it and however often they come, and nobody else is counted. The winners are just the methods that showed one to somebody and that no other beats, so a tie names them all. There's no winner exactly when nobody reached one. The runner-up is the best of the rest. | contest.stet |
 
 It's also proved that:
 
 - a page has every answer posted so far, once each, in its method's order, including its ties and the queue for trials (ranking.stet, day.stet)
-- no method's count is above the number of visitors who come once the earliest best answer is posted, and each count equals that number if nobody gives up (contest.stet)
+- the number that a count is out of has each person who comes once the earliest best answer is posted, once. No count is above it, and each equals it if nobody gives up (contest.stet)
 - a method's count is at least the number who read any one best answer, and exactly that number if only one answer is best (contest.stet)
 - the list of best answers has each answer of the highest quality once, and no other (contest.stet)
-- while the switch is on, the visitor on each hour reaches every answer that's been posted, and votes it up if its quality is 70 or more and otherwise down. Each of those votes counts once (contest.stet, day.stet)
+- while the switch is on, the visitor on each hour reaches every answer that's been posted, and votes on just those that are new since her last visit: up for a quality of 70 or more, and otherwise down. Each of those votes counts once (contest.stet, day.stet)
 - every other minute has its usual visitor, and so does every minute while the switch is off (contest.stet, crowd.stet)
 - the day in chapters 1 and 2 is played by the same rules, under raw score and without the moderator (story.stet)
 - each of chapter 4's crowds plays your day under all three methods, with only the crowd's number changed. The wins, ties and averages follow from those counts (series.stet)

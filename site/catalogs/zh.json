@@ -132,11 +132,12 @@
   "site/src/lab/visitor.Say.choose: Visitor to follow": "要跟随的访客",
   "site/src/lab/visitor.Say.earlier: Earlier visitor": "前一位访客",
   "site/src/lab/visitor.Say.later: Later visitor": "后一位访客",
-  "site/src/lab/visitor.Say.moderator: Visitor {number}, at {time}, is the moderator. She reads every answer, and votes up for a quality of {standard}% or more, and otherwise down.": "第 {number} 位访客在 {time} 到来，她是版主。她会读完所有回答，质量达到 {standard}% 就投赞同票，否则投反对票。",
+  "site/src/lab/visitor.Say.moderator: Visitor {number}, at {time}, is the moderator. She reads every answer, and votes on each just once: up for a quality of {standard}% or more, and otherwise down.": "第 {number} 位访客在 {time} 到来，她是版主。她会读完所有回答，每个回答只投一次票：质量达到 {standard}% 就投赞同票，否则投反对票。",
   "site/src/lab/visitor.Say.no_answers: Nobody has answered yet.": "还没有人回答。",
   "site/src/lab/visitor.Say.on_trial: on trial": "试用中",
   "site/src/lab/visitor.Say.portrait: Visitor {number} comes at {time}, with the patience for {depth, plural, one {# answer} other {# answers}}. They bring the same tastes to every page.": "第 {number} 位访客在 {time} 到来，最多有耐心读 {depth, plural, other {# 个回答}}。无论面对哪个页面，口味都一样。",
   "site/src/lab/visitor.Say.title: One visitor, three pages": "一位访客，三个页面",
+  "site/src/parts/beads.Say.already_voted: already voted": "已投过票",
   "site/src/parts/beads.Say.downvoted: voted down": "反对",
   "site/src/parts/beads.Say.just_read: read": "读了",
   "site/src/parts/beads.Say.unreached: never reached": "没读到",

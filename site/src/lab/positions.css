@@ -16,6 +16,7 @@ svg { width: 100% }
 .ticks, .legend { --reached: #f2bc3a; --missed: light-dark(#3a2f27, #4a4038) }
 .ticks { height: 0.8rem; background: var(--background); fill: var(--reached) }
 .ticks rect { fill: var(--missed) }
+.gaps { fill: var(--background) }
 
 .legend { display: flex; flex-wrap: wrap; justify-content: center; gap: 0 1.5rem; padding-bottom: 0.6rem; color: var(--muted-foreground); font-size: 0.8rem }
 .legend span { display: flex; align-items: center; gap: 0.4rem }

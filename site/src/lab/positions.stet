@@ -15,6 +15,7 @@ Say is translated
 
 pub view Positions(visits: [Visit], setup: Setup) {
   live best = setup.best_answers()
+  live posted = setup.best_posted()
 
   <div class="positions" aria-hidden="true">
     <svg class="lines" viewBox="0 -0.5 {day_length} {answer_count}" preserveAspectRatio="none">
@@ -34,8 +35,12 @@ pub view Positions(visits: [Visit], setup: Setup) {
       }
     </div>
     <svg class="ticks" viewBox="0 0 {day_length} 1" preserveAspectRatio="none">
-      <rect x={day_length - setup.audience()} width={day_length} height="1"/>
-      <path d={ticks(visits, @best)}/>
+      <rect x={@posted} width={day_length} height="1"/>
+      <path d={ticks(visits, visit => visit.first_reached_any(@best, @posted))}/>
+      // The moderator has one tick, so her later visits are gaps.
+      if setup.has_moderator {
+        <path class="gaps" d={ticks(visits, visit => visit.visitor.was_here_since(@posted))}/>
+      }
     </svg>
   </div>
 }
@@ -66,10 +71,10 @@ fn line(visits: [Visit], answer: AnswerId) -> Text {
   if previous is none { "" } else { "{path}H{visits.size}" }
 }
 
-fn ticks(visits: [Visit], best: [AnswerId]) -> Text {
+fn ticks(visits: [Visit], is_marked: fn(Visit) -> Bool) -> Text {
   var path = ""
   for minute, visit in visits {
-    if visit.reached_any(best) { path.add("M{minute} 0h1v1h-1z") }
+    if is_marked(visit) { path.add("M{minute} 0h1v1h-1z") }
   }
 
   path

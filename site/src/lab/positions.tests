@@ -1,5 +1,5 @@
 import test_tabs { css }
-import ../chapters/helpers { counts, open_revealed }
+import ../chapters/helpers { counts, moderated_story_day, open_revealed }
 import ../rules/crowd { Visitor }
 import ../rules/tally { Tally }
 
@@ -17,8 +17,9 @@ test "a line starts when its answer is posted, and steps when it moves" {
   expect line(visits, 0) == "M0 0H3V1H4"
   expect line(visits, 1) == "M1 1H3V0H4"
   expect line(visits, 2) == ""
-  expect ticks(visits, [1]) == "M3 0h1v1h-1z"
-  expect ticks(visits[2..], [0, 1]) == "M0 0h1v1h-1zM1 0h1v1h-1z"
+  expect ticks(visits, visit => visit.first_reached_any([1], 0)) == "M3 0h1v1h-1z"
+  expect ticks(visits[2..], visit => visit.first_reached_any([0, 1], 0))
+    == "M0 0h1v1h-1zM1 0h1v1h-1z"
 }
 
 test "each method's drawing is of its own day" with test_tabs {
@@ -35,6 +36,15 @@ test "each method's drawing is of its own day" with test_tabs {
     marks = tab.attribute(css(".{method} .ticks path"), "d") else ""
     expect "{marks.bytes.count(letter => letter == 'M')}" == counts(tab)[at]
   }
+}
+
+test "the strip starts at the best answer, and has one tick for the moderator" with test_tabs {
+  tab = open_revealed(moderated_story_day)
+  tab.type("Readers who go on to the next answer", "0")
+  expect tab.attribute(css(".raw .ticks rect"), "x") == "300"
+  expect tab.attribute(css(".raw .ticks path:not(.gaps)"), "d") == "M300 0h1v1h-1z"
+  later_hours = List.filled_by(10, hour => "M{360 + hour * 60} 0h1v1h-1z")
+  expect tab.attribute(css(".raw .gaps"), "d") == later_hours.join("")
 }
 
 test "the legend explains both of the strip's colors" with test_tabs {

@@ -15,7 +15,7 @@ import ./state
 table Say                                       | text: Literal? {
   title                                         | `One visitor, three pages`
   portrait(number: Int, time: Text, depth: Int) | `Visitor {number} comes at {time}, with the patience for {depth, plural, one {# answer} other {# answers}}. They bring the same tastes to every page.`
-  moderator(number: Int, time: Text, standard: Int) | `Visitor {number}, at {time}, is the moderator. She reads every answer, and votes up for a quality of {standard}% or more, and otherwise down.`
+  moderator(number: Int, time: Text, standard: Int) | `Visitor {number}, at {time}, is the moderator. She reads every answer, and votes on each just once: up for a quality of {standard}% or more, and otherwise down.`
   choose                                        | `Visitor to follow`
   earlier                                       | `Earlier visitor`
   later                                         | `Later visitor`

@@ -65,7 +65,8 @@ test "the visitor of 23:00 is named as the moderator, and votes alike on all thr
   tab.type("Visitor to follow", "900")
   expect portrait(tab)
     == "Visitor 901, at 23:00, is the moderator. "
-      + "She reads every answer, and votes up for a quality of 70% or more, and otherwise down."
+      + "She reads every answer, and votes on each just once: "
+      + "up for a quality of 70% or more, and otherwise down."
   for method in Method.all {
     expect votes(tab, method)
       == "Ah Fei voted down Little Bao voted down "

@@ -1,6 +1,6 @@
 .bead { display: block; flex: none; width: 0.9rem; height: 0.9rem; background: var(--color, currentColor) }
 .unreached { visibility: hidden }
-.read { clip-path: circle(27%) }
+.read, .already_voted { clip-path: circle(27%) }
 .upvoted { clip-path: polygon(50% 0, 100% 90%, 0 90%) }
 .downvoted { clip-path: polygon(50% 100%, 100% 10%, 0 10%) }
 

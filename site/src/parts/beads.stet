@@ -2,11 +2,12 @@
 import messages
 import ../rules/tally { Reaction }
 
-table Say   | text: Literal? {
-  unreached | `never reached`
-  just_read | `read`
-  upvoted   | `voted up`
-  downvoted | `voted down`
+table Say       | text: Literal? {
+  unreached     | `never reached`
+  just_read     | `read`
+  upvoted       | `voted up`
+  downvoted     | `voted down`
+  already_voted | `already voted`
 }
 
 Say is translated
@@ -17,6 +18,7 @@ pub fn describe(reaction: Reaction) -> Text {
     :read => :just_read
     :upvoted => :upvoted
     :downvoted => :downvoted
+    :already_voted => :already_voted
   })
 }
 

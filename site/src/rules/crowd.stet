@@ -1,7 +1,7 @@
 // The visitors. All of a visitor's luck is drawn here, before any page has been ordered, so the
 // same person can be shown any number of pages.
 import random
-import ./tally { AnswerId, Reaction, answer_count, day_length }
+import ./tally { AnswerId, Minute, Reaction, answer_count, day_length }
 
 // The share of its voters, in percent, that an answer would please if everyone read it.
 pub type Quality = Int where 0 <= it <= 100
@@ -22,19 +22,34 @@ pub data Visitor {
   // For each answer, the least quality that they'd vote up, or none if they wouldn't bother to
   // vote.
   standards: [Quality?; answer_count],
+  // When they were last here. Only the moderator comes back, and she leaves no answer without her
+  // vote.
+  last_visit: Int? = none,
 }
 
-// What the visitor does if they get as far as this answer.
+// Whether they've been here before, at or after this minute.
+pub fn Visitor.was_here_since(self, minute: Minute) -> Bool {
+  @last_visit is some(last) and last >= minute
+}
+
+// What the visitor does when they first get as far as this answer.
 pub fn Visitor.opinion(self, answer: AnswerId, quality: Quality) -> Reaction {
   // Quality decides which way they vote, and never whether they read or vote.
-  claim result != :unreached and (result == :read) == (@standards[answer] is none)
+  claim result is :read | :upvoted | :downvoted
+  claim (result == :read) == (@standards[answer] is none)
   claim if @standards[answer] is some(least) { (result == :upvoted) == (least <= quality) }
 
   standard = @standards[answer] else return :read
   if quality >= standard { :upvoted } else { :downvoted }
 }
 
-const moderator = Visitor { depth: answer_count, standards: [moderator_standard; answer_count] }
+fn moderator_at(minute: Int) -> Visitor {
+  Visitor {
+    depth: answer_count,
+    standards: [moderator_standard; answer_count],
+    last_visit: if minute >= 60 { minute - 60 } else { none },
+  }
+}
 
 // The day starts on the hour, at 08:00.
 pub fn is_on_the_hour(minute: Int) -> Bool { minute % 60 == 0 }
@@ -45,12 +60,12 @@ pub fn roster(seed: Int, patience: Patience, has_moderator: Bool) -> List<Visito
   spec usual = gather(seed, patience)
   claim result.size == day_length
   claim every minute, visitor in result {
-    visitor == if has_moderator and minute % 60 == 0 { moderator } else { usual[minute] }
+    visitor == if has_moderator and minute % 60 == 0 { moderator_at(minute) } else { usual[minute] }
   }
 
   var visitors = gather(seed, patience)
   for minute in 0..day_length {
-    if has_moderator and is_on_the_hour(minute) { visitors[minute] = moderator }
+    if has_moderator and is_on_the_hour(minute) { visitors[minute] = moderator_at(minute) }
   }
 
   visitors
@@ -59,7 +74,7 @@ pub fn roster(seed: Int, patience: Patience, has_moderator: Bool) -> List<Visito
 // Returns a day's usual visitors. A seed gives people with the same tastes, whatever their
 // patience is.
 pub fn gather(seed: Int, patience: Patience) -> List<Visitor> {
-  claim result.size == day_length
+  claim result.size == day_length and every visitor in result { visitor.last_visit is none }
   claim if patience == 100 {
     every visitor in result { visitor.depth == answer_count }
   }
@@ -69,6 +84,7 @@ pub fn gather(seed: Int, patience: Patience) -> List<Visitor> {
 }
 
 fn draw_visitor(edit rng: random.Rng, patience: Patience) -> Visitor {
+  claim result.last_visit is none
   claim if patience == 100 { result.depth == answer_count }
 
   var visitor = Visitor { depth: answer_count, standards: [none; answer_count] }

@@ -85,11 +85,12 @@ test "the moderator takes sixteen visitors' places, and only while she's asked t
   expect roster(seed, patience, false) == usual and watched.size == 960
   hours = List.filled_by(16, hour => hour * 60)
   for minute, visitor in watched {
-    expect visitor == if hours.has(minute) { moderator } else { usual[minute] }
+    expect visitor == if hours.has(minute) { moderator_at(minute) } else { usual[minute] }
   }
 }
 
 test "the moderator reads all five answers, and votes each up from a quality of 70" {
+  moderator = moderator_at(each(0, 60, 900))
   expect moderator.depth == 5
   for answer in 0..answer_count {
     expect [0, 69, 70, 100].map(quality => moderator.opinion(answer, quality))

@@ -21,15 +21,22 @@ pub fn Visit.reached(self, answer: AnswerId) -> Bool {
   @page[..min(@visitor.depth, @page.size)].any(tally => tally.answer == answer)
 }
 
-pub fn Visit.reached_any(self, answers: [AnswerId]) -> Bool {
-  answers.any(answer => @reached(answer))
+// Whether this is the visit on which its visitor first reached any of these answers, the earliest
+// of which was posted at `since`.
+pub fn Visit.first_reached_any(self, answers: [AnswerId], since: Minute) -> Bool {
+  answers.any(answer => @reached(answer)) and not @visitor.was_here_since(since)
 }
 
 pub fn Visit.reaction(self, answer: AnswerId, answers: Answers) -> Reaction {
   claim (result == :unreached) == not @reached(answer)
-  claim result == :unreached or result == @visitor.opinion(answer, answers[answer].quality)
+  claim (result == :already_voted)
+    == (@reached(answer) and @visitor.was_here_since(answers[answer].posted))
+  claim result is :unreached | :already_voted
+    or result == @visitor.opinion(answer, answers[answer].quality)
 
-  if @reached(answer) { @visitor.opinion(answer, answers[answer].quality) } else { :unreached }
+  if not @reached(answer) { return :unreached }
+  if @visitor.was_here_since(answers[answer].posted) { return :already_voted }
+  @visitor.opinion(answer, answers[answer].quality)
 }
 
 // Where the answer was on the visitor's page, counting from 0, or none if it wasn't posted yet.
@@ -122,7 +129,7 @@ spec fn is_by_id(tallies: [Tally]) -> Bool {
   tallies.size == answer_count and every id: AnswerId { tallies[id].answer == id }
 }
 
-// At any time of day, an answer's counts are of the visitors so far who reached it, once each.
+// At any time of day, an answer's counts are of the visits so far that first reached it.
 pub proof fn counts_are_of_visitors(
   visits: [Visit],
   ranking: Ranking,
@@ -135,7 +142,8 @@ pub proof fn counts_are_of_visitors(
 
   spec tally = found_at(now, visits, answers)[id]
   claim tally.answer == id and tally.posted == answers[id].posted
-  claim tally.readers == visits[..now].count(visit => visit.reached(id))
+  claim tally.readers
+    == visits[..now].count(visit => visit.reaction(id, answers) is :read | :upvoted | :downvoted)
   claim tally.up == visits[..now].count(visit => visit.reaction(id, answers) == :upvoted)
   claim tally.down == visits[..now].count(visit => visit.reaction(id, answers) == :downvoted)
 

@@ -42,6 +42,7 @@ test "the tallies are those of walking each visitor down the page" (
     expect visit.page.size == answers.count(answer => answer.posted <= minute)
     for position, tally in visit.page {
       if position == visitors[minute].depth { break }
+      if visitors[minute].last_visit is some(last) and tally.posted <= last { continue }
       edit count = expected[tally.answer]
       count.0 += 1
       standard = visitors[minute].standards[tally.answer] else continue

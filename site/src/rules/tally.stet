@@ -13,8 +13,8 @@ pub const answer_ids: List<AnswerId> = List.filled_by(answer_count, id => id)
 // A number of minutes since 08:00. An answer that's posted at `day_length` has missed everyone.
 pub type Minute = Int where 0 <= it <= day_length
 
-// What one visitor did with one answer.
-pub type Reaction = unreached | read | upvoted | downvoted
+// What one visit did with one answer.
+pub type Reaction = unreached | read | upvoted | downvoted | already_voted
 
 pub data Tally {
   key answer: AnswerId,
@@ -31,12 +31,12 @@ pub fn Tally.score(self) -> Int { @up - @down }
 // Returns the tally once one more visitor has come and gone.
 pub fn Tally.after(self, reaction: Reaction) -> Tally {
   claim result.answer == @answer and result.posted == @posted
-  claim result.readers == @readers + Int(reaction != :unreached)
+  claim result.readers == @readers + Int(reaction is :read | :upvoted | :downvoted)
   claim result.up == @up + Int(reaction == :upvoted)
   claim result.down == @down + Int(reaction == :downvoted)
 
   match reaction {
-    :unreached => self
+    :unreached | :already_voted => self
     :read => Tally { ..self, readers: @readers + 1 }
     :upvoted => Tally { ..self, readers: @readers + 1, up: @up + 1 }
     :downvoted => Tally { ..self, readers: @readers + 1, down: @down + 1 }
