@@ -51,16 +51,16 @@ These hold for any arrival times, qualities, settings and crowd, with the modera
 
 | Rule | What's proved | In site/src/rules |
 |-|-|-|
-| A visitor votes at most once on an answer, and only on one that they reached. | All day long, at most one of a person's visits changes an answer's votes or readers, and the moderator is one person. That visit reached the answer, and adds at most one vote. At any time, an answer's readers are exactly the people who have reached it, and its votes are exactly theirs. | contest.stet, day.stet, tally.stet |
+| A visitor votes at most once on an answer, and only on one that they reached. | All day long, at most one of a person's visits changes an answer's votes or readers, and the moderator is one person. That visit reached the answer, and adds at most one vote. At any time, an answer's readers are exactly the people who have reached it, and its votes are exactly theirs. | counting.stet, day.stet, tally.stet |
 | Ranking methods never see hidden quality. | Give the answers any other qualities, and each method shows the very same pages until some visitor has reacted differently. Quality decides only which way a vote goes. A page comes from the time, the method, the trial's length and the public tallies, and cautious approval from the votes alone. | contest.stet, crowd.stet, tally.stet |
 | Every method faces the same visitors. | In a comparison, each minute's visitor is the same under all three methods, with the same patience and tastes. The answers have no say in who comes, so changing a quality changes no visitor all day. | contest.stet |
-| The verdict reports which method actually showed the best answer most often. | A person who reaches any answer of the highest quality is counted exactly once, whoever wrote it and however often they come, and nobody else is counted. The winners are just the methods that showed one to somebody and that no other beats, so a tie names them all. There's no winner exactly when nobody reached one. The runner-up is the best of the rest. | contest.stet |
+| The verdict reports which method actually showed the best answer most often. | A person who reaches any answer of the highest quality is counted exactly once, whoever wrote it and however often they come, and nobody else is counted. The winners are just the methods that showed one to somebody and that no other beats, so a tie names them all. There's no winner exactly when nobody reached one. The runner-up is the best of the rest. | contest.stet, counting.stet |
 
 It's also proved that:
 
 - a page has every answer posted so far, once each, in its method's order, including its ties and the queue for trials (ranking.stet, day.stet)
-- the number that a count is out of has each person who comes once the earliest best answer is posted, once. No count is above it, and each equals it if nobody gives up (contest.stet)
-- a method's count is at least the number who read any one best answer, and exactly that number if only one answer is best (contest.stet)
+- the number that a count is out of has each person who comes once the earliest best answer is posted, once. No count is above it, and each equals it if nobody gives up (counting.stet)
+- a method's count is at least the number who read any one best answer, and exactly that number if only one answer is best (counting.stet)
 - the list of best answers has each answer of the highest quality once, and no other (contest.stet)
 - while the switch is on, the visitor on each hour reaches every answer that's been posted, and votes on just those that are new since her last visit: up for a quality of 70 or more, and otherwise down. Each of those votes counts once (contest.stet, day.stet)
 - every other minute has its usual visitor, and so does every minute while the switch is off (contest.stet, crowd.stet)

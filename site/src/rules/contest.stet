@@ -1,4 +1,5 @@
 // The same day under every method, and the verdict on them.
+import ./counting
 import ./crowd { Patience, Quality, Visitor }
 import ./day { Answers, Visit }
 import ./ranking { Method, Ranking, TrialLength }
@@ -121,16 +122,16 @@ pub type Contest { pub readonly setup: Setup, pub readonly runs: List<Run> }
         crowd.roster(@setup.seed, @setup.patience, @setup.has_moderator),
       )
   }
-  // `nobody_is_counted_twice` shows that this is each person who reaches any best answer, once.
+  // counting.stet proves that this is each person who reaches any best answer, once.
   claim every run in @runs {
     run.shown == run.visits.count(visit => first_saw_a_best(visit, @setup))
   }
 
-spec fn saw_a_best(visit: Visit, setup: Setup) -> Bool {
+pub spec fn saw_a_best(visit: Visit, setup: Setup) -> Bool {
   any id: AnswerId { setup.is_best(id) and visit.reached(id) }
 }
 
-spec fn first_saw_a_best(visit: Visit, setup: Setup) -> Bool {
+pub spec fn first_saw_a_best(visit: Visit, setup: Setup) -> Bool {
   saw_a_best(visit, setup) and not visit.visitor.was_here_since(setup.best_posted())
 }
 
@@ -181,7 +182,7 @@ pub fn Contest.winners(self) -> List<Method> {
   prove every run in @runs {
     (run.shown == 0) == every visit in run.visits { not saw_a_best(visit, @setup) }
   } by {
-    zero_means_unread(self, run.method)
+    counting.zero_means_unread(self, run.method)
   }
 
   Method.all.filter(method => {
@@ -201,193 +202,6 @@ pub fn Contest.runner_up(self) -> Method? {
 
   beaten = Method.all.filter(method => @runs.any(other => other.shown > @run(method).shown))
   beaten.max_by(method => @run(method).shown)
-}
-
-// No method shows a best answer to more than the audience, and all of them reach one if nobody
-// gives up. So when there's no winner, either there's no audience or more patience would help.
-pub proof fn audience_is_the_limit(contest: Contest, method: Method) {
-  claim contest.run(method).shown <= contest.setup.audience()
-  claim if contest.setup.patience == 100 { contest.run(method).shown == contest.setup.audience() }
-
-  audience_so_far(contest, method, day_length)
-}
-
-// By induction on the minutes, nobody reaches a best answer before the earliest is posted.
-proof fn audience_so_far(contest: Contest, method: Method, now: Int) {
-  require 0 <= now <= day_length
-
-  spec setup = contest.setup
-  spec visits = contest.run(method).visits
-  spec counted = visits[..now].count(visit => first_saw_a_best(visit, setup))
-  claim counted <= comers(setup, now)
-  claim if setup.patience == 100 { counted == comers(setup, now) }
-
-  if now > 0 {
-    audience_so_far(contest, method, now - 1)
-    best_is_read_once_posted(contest, method, now - 1)
-    one_more_comer(setup, now - 1)
-    only_moderator_returns(contest, method, now - 1, setup.best_posted())
-  }
-}
-
-// The audience before `now`.
-spec fn comers(setup: Setup, now: Int) -> Int {
-  hours = (now + 59) / 60 - (setup.best_posted() + 59) / 60
-  max(now - setup.best_posted(), 0) - if setup.has_moderator { max(hours - 1, 0) } else { 0 }
-}
-
-proof fn one_more_comer(setup: Setup, now: Int) {
-  require 0 <= now < day_length
-
-  spec posted = setup.best_posted()
-  claim comers(setup, now + 1)
-    == comers(setup, now) + Int(now >= posted and not is_back(setup, now, posted))
-}
-
-// Whether this minute's visitor is the moderator, and has been here already since `since`.
-spec fn is_back(setup: Setup, now: Int, since: Int) -> Bool {
-  setup.is_moderator_at(now) and now - 60 >= since
-}
-
-proof fn only_moderator_returns(contest: Contest, method: Method, now: Int, since: Minute) {
-  require 0 <= now < day_length
-
-  claim contest.run(method).visits[now].visitor.was_here_since(since)
-    == is_back(contest.setup, now, since)
-}
-
-// Nobody reaches an answer before it's posted, and after that anyone who doesn't give up does.
-proof fn is_read_once_posted(contest: Contest, method: Method, id: AnswerId, now: Int) {
-  require 0 <= now < day_length
-
-  spec setup = contest.setup
-  spec visits = contest.run(method).visits
-  spec is_posted = setup.answers[id].posted <= now
-  claim if visits[now].reached(id) { is_posted }
-  claim if is_posted and (setup.patience == 100 or setup.is_moderator_at(now)) {
-    visits[now].reached(id)
-  }
-
-  day.answer_appears_when_posted(
-    visits,
-    setup.ranking(method),
-    setup.answers,
-    setup.visitors(),
-    id,
-    now,
-  )
-}
-
-proof fn best_is_read_once_posted(contest: Contest, method: Method, now: Int) {
-  require 0 <= now < day_length
-
-  spec setup = contest.setup
-  spec visit = contest.run(method).visits[now]
-  claim if saw_a_best(visit, setup) { setup.best_posted() <= now }
-  claim if setup.best_posted() <= now and (setup.patience == 100 or setup.is_moderator_at(now)) {
-    saw_a_best(visit, setup)
-  }
-
-  is_read_once_posted(contest, method, setup.earliest_best(), now)
-  prove every id: AnswerId {
-    if visit.reached(id) { setup.answers[id].posted <= now }
-  } by {
-    is_read_once_posted(contest, method, id, now)
-  }
-}
-
-// A count is 0 just when nobody reached a best answer, since the moderator's first sight counts.
-proof fn zero_means_unread(contest: Contest, method: Method) {
-  spec setup = contest.setup
-  spec run = contest.run(method)
-  claim (run.shown == 0) == every visit in run.visits { not saw_a_best(visit, setup) }
-
-  spec first = (setup.best_posted() + 59) / 60 * 60
-  if first < day_length {
-    best_is_read_once_posted(contest, method, first)
-    only_moderator_returns(contest, method, first, setup.best_posted())
-  }
-
-  prove every now in 0..day_length {
-    run.visits[now].visitor.was_here_since(setup.best_posted())
-      == is_back(setup, now, setup.best_posted())
-  } by {
-    only_moderator_returns(contest, method, now, setup.best_posted())
-  }
-}
-
-// No best answer's reader goes uncounted, whoever wrote it. If one answer is better than all the
-// rest, the count is just its readers.
-pub proof fn no_best_answer_is_slighted(contest: Contest, method: Method, id: AnswerId) {
-  require contest.setup.is_best(id)
-
-  spec run = contest.run(method)
-  spec readers = people(contest.setup, day_length, minute => run.visits[minute].reached(id))
-  claim run.shown >= readers
-  claim if (every other: AnswerId { other == id or not contest.setup.is_best(other) }) {
-    run.shown == readers
-  }
-
-  readers_are_people(contest, method, id, day_length)
-  slighted_so_far(contest, method, id, day_length)
-}
-
-proof fn slighted_so_far(contest: Contest, method: Method, id: AnswerId, now: Int) {
-  require contest.setup.is_best(id) and 0 <= now <= day_length
-
-  spec setup = contest.setup
-  spec visits = contest.run(method).visits
-  spec counted = visits[..now].count(visit => first_saw_a_best(visit, setup))
-  spec readers = day.found_at(now, visits, setup.answers)[id].readers
-
-  // The moderator may have been counted for an earlier best answer, and be yet to read this one.
-  spec is_ahead = setup.has_moderator
-    and (setup.best_posted() + 59) / 60 * 60 < now <= (setup.answers[id].posted + 59) / 60 * 60
-  claim counted >= readers + Int(is_ahead)
-  claim if (every other: AnswerId { other == id or not setup.is_best(other) }) {
-    counted == readers
-  }
-
-  if now > 0 {
-    slighted_so_far(contest, method, id, now - 1)
-    best_is_read_once_posted(contest, method, now - 1)
-    one_more_reader(contest, method, id, now - 1)
-    is_read_once_posted(contest, method, id, now - 1)
-    only_moderator_returns(contest, method, now - 1, setup.best_posted())
-  }
-}
-
-// A visit leaves an answer's tally alone, unless it adds a reader who is new to it.
-proof fn one_more_reader(contest: Contest, method: Method, id: AnswerId, now: Int) {
-  require 0 <= now < day_length
-
-  spec setup = contest.setup
-  spec visits = contest.run(method).visits
-  spec found = day.found_at(now, visits, setup.answers)[id]
-  claim if visits[now].reached(id) and not is_back(setup, now, setup.answers[id].posted) {
-    visits[now].tallies[id].readers == found.readers + 1
-  } else {
-    visits[now].tallies[id] == found
-  }
-
-  only_moderator_returns(contest, method, now, setup.answers[id].posted)
-  prove day.is_day(visits, setup.ranking(method), setup.answers, setup.visitors())
-  day.counts_are_of_visitors(
-    visits,
-    setup.ranking(method),
-    setup.answers,
-    setup.visitors(),
-    id,
-    now,
-  )
-  day.counts_are_of_visitors(
-    visits,
-    setup.ranking(method),
-    setup.answers,
-    setup.visitors(),
-    id,
-    now + 1,
-  )
 }
 
 // Changing a quality changes no visitor, all day long and however differently the votes fall.
@@ -445,124 +259,6 @@ pub proof fn moderator_votes_on_everything(
     id,
     now,
   )
-}
-
-// The moderator is one person all day, and everyone else comes just once.
-spec fn is_same_person(setup: Setup, one: Int, other: Int) -> Bool {
-  one == other or (setup.is_moderator_at(one) and setup.is_moderator_at(other))
-}
-
-// How many different people come in the minutes before `until` that pass the test.
-spec fn people(setup: Setup, until: Int, test: fn(Int) -> Bool) -> Int {
-  range_list(0, until).count(minute => {
-    test(minute)
-      and not any earlier in 0..minute { test(earlier) and is_same_person(setup, earlier, minute) }
-  })
-}
-
-// If the moderator passes the test from `since` on, she's new to it on just one visit.
-proof fn one_more_person(setup: Setup, now: Int, since: Minute, test: fn(Int) -> Bool) {
-  require 0 <= now < day_length
-  require every minute in 0..day_length {
-    if setup.is_moderator_at(minute) { test(minute) == (minute >= since) }
-  }
-
-  claim people(setup, now + 1, test)
-    == people(setup, now, test) + Int(test(now) and not is_back(setup, now, since))
-
-  if is_back(setup, now, since) {
-    prove setup.is_moderator_at(now - 60)
-    prove test(now - 60) and is_same_person(setup, now - 60, now)
-  }
-}
-
-// All day long, at most one of a person's visits changes an answer's votes or its readers.
-pub proof fn nobody_votes_twice(
-  contest: Contest,
-  method: Method,
-  id: AnswerId,
-  one: Int,
-  other: Int,
-) {
-  require 0 <= one < other < day_length and is_same_person(contest.setup, one, other)
-
-  spec visits = contest.run(method).visits
-  claim visits[one].tallies[id] == day.found_at(one, visits, contest.setup.answers)[id]
-    or visits[other].tallies[id] == day.found_at(other, visits, contest.setup.answers)[id]
-
-  is_read_once_posted(contest, method, id, one)
-  one_more_reader(contest, method, id, one)
-  one_more_reader(contest, method, id, other)
-}
-
-// At any time of day, an answer's readers are the people who have reached it, once each. That's the
-// number that ends a trial.
-pub proof fn readers_are_people(contest: Contest, method: Method, id: AnswerId, now: Int) {
-  require 0 <= now <= day_length
-
-  spec visits = contest.run(method).visits
-  claim day.found_at(now, visits, contest.setup.answers)[id].readers
-    == people(contest.setup, now, minute => visits[minute].reached(id))
-
-  if now > 0 {
-    spec posted = contest.setup.answers[id].posted
-    readers_are_people(contest, method, id, now - 1)
-    one_more_reader(contest, method, id, now - 1)
-    prove every minute in 0..day_length {
-      if contest.setup.is_moderator_at(minute) { visits[minute].reached(id) == (minute >= posted) }
-    } by {
-      is_read_once_posted(contest, method, id, minute)
-    }
-
-    one_more_person(contest.setup, now - 1, posted, minute => visits[minute].reached(id))
-  }
-}
-
-// A method's count, and the number that it's out of, have each person once.
-pub proof fn nobody_is_counted_twice(contest: Contest, method: Method) {
-  spec setup = contest.setup
-  spec run = contest.run(method)
-  spec posted = setup.best_posted()
-  claim run.shown == people(setup, day_length, minute => saw_a_best(run.visits[minute], setup))
-  claim setup.audience() == people(setup, day_length, minute => minute >= posted)
-
-  counted_so_far(contest, method, day_length)
-  comers_are_people(setup, day_length)
-}
-
-proof fn counted_so_far(contest: Contest, method: Method, now: Int) {
-  require 0 <= now <= day_length
-
-  spec setup = contest.setup
-  spec visits = contest.run(method).visits
-  claim visits[..now].count(visit => first_saw_a_best(visit, setup))
-    == people(setup, now, minute => saw_a_best(visits[minute], setup))
-
-  if now > 0 {
-    spec posted = setup.best_posted()
-    counted_so_far(contest, method, now - 1)
-    only_moderator_returns(contest, method, now - 1, posted)
-    prove every minute in 0..day_length {
-      if setup.is_moderator_at(minute) { saw_a_best(visits[minute], setup) == (minute >= posted) }
-    } by {
-      best_is_read_once_posted(contest, method, minute)
-    }
-
-    one_more_person(setup, now - 1, posted, minute => saw_a_best(visits[minute], setup))
-  }
-}
-
-proof fn comers_are_people(setup: Setup, now: Int) {
-  require 0 <= now <= day_length
-
-  spec posted = setup.best_posted()
-  claim comers(setup, now) == people(setup, now, minute => minute >= posted)
-
-  if now > 0 {
-    comers_are_people(setup, now - 1)
-    one_more_comer(setup, now - 1)
-    one_more_person(setup, now - 1, posted, minute => minute >= posted)
-  }
 }
 
 // Ranking methods never see hidden quality. Give the answers any other qualities, and a method
