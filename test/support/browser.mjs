@@ -63,6 +63,8 @@ async function openTab(send, origin, languages) {
   }
 
   return {
+    tell,
+    run,
     expect,
     visit: (address) => load("Page.navigate", { url: origin + address }),
     reload: () => load("Page.reload"),
