@@ -34,11 +34,30 @@ await withBrowser(async (openTab) => {
     fail("the finger never stopped the page");
   }
 
-  await stopGlide(tap(landing, [150, 400]));
-  await phone.expectSameDay();
+  for (let y = 160; y <= 640; y += 40) {
+    await stopGlide(tap(landing, [150, y]));
+    await phone.expectSameDay();
+  }
 
-  // Once the page is still, a tap moves a slider.
+  // A finger may also rest for a while, roll a little, or go on to scroll some more.
+  for (const [rest, dx, dy] of [[700, 0, 0], [0, 6, 2], [0, -24, 4], [100, 10, 90], [0, 60, -60]]) {
+    await stopGlide([
+      [landing, "touchStart", [150, 400]],
+      ...moves(landing + rest, 4, [150, 400, dx, dy]),
+      [landing + rest + 200, "touchEnd"],
+    ]);
+    await phone.expectSameDay();
+  }
+
+  // Once the page is still, a tap moves a slider, however long it lasts. So does a sideways drag.
   const bao = slider("When Little Bao answers");
-  await phone.play(tap(0, await phone.pointOn(bao)));
+  await phone.scrollTo(bao);
+  const [[middle, y], [end]] = [await phone.pointOn(bao), await phone.pointOn(bao, 0.99)];
+  await phone.play(tap(0, [middle, y]));
   await phone.expectValue(bao, "480");
+  await phone.play(tap(0, [end, y], 700));
+  await phone.expectValue(bao, "960");
+  await phone.play([[0, "touchStart", [end, y]], ...moves(0, 6, [end, y, middle - end, 0])]);
+  await phone.expectValue(bao, "480");
+  await phone.play([[0, "touchEnd"]]);
 });
