@@ -33,6 +33,11 @@ It's written in Stet, whose pages are experimental, and it has been tried only i
 - She's one person, however often she comes. Her vote weighs the same as anyone's, and she's just one of an answer's readers, in a trial too. If a best answer is posted by 23:00, she's once in each method's count, and once in the number that it's out of. The strip under each chart has one tick for her, and a gap at each of her visits after that.
 - "One visitor, three pages" says when the visitor is the moderator, and shows what she did, and which answers she had already voted on. Chapters 1 and 2 tell the story's day, without her.
 
+## On a touch screen
+
+- A tap on a still page moves a slider when the finger lifts, and a sideways drag moves it as it goes. Scrolling over a slider doesn't move it.
+- A finger that lands while the page is gliding only stops it, even if it rests there or rolls a little. It has to go 32 pixels sideways to become a drag.
+
 ## Opening a link
 
 - A day with the story's qualities and no moderator is written as eight numbers: the crowd, the patience, the trial and the five arrivals. With other qualities it has a `q`, those eight, the five qualities from Ah Fei to Ermao, and another `q`, as in `/?day=q-279-40-30-0-40-120-300-600-65-55-72-75-40-q`. That form may hold the story's qualities too. It's damaged if it lacks either `q`, or has a number too few, too many or out of range, and so wherever it's cut short. A link that loses only what follows the last `q`, such as `&lang=zh`, still has its whole day, and opens it.
@@ -104,7 +109,6 @@ The Chinese text hasn't been read by a native speaker, or looked at in a Chinese
 - Each quality has a slider, and buttons that step it by one. They're above the arrivals, and the verdict sticks to the foot of the screen from there down, at any width.
 - Chapter 3's opening words keep room for all five names, so that a change of best answer doesn't push a slider from under a finger. While the switch is on, "One visitor, three pages" keeps room for the moderator's longer description in the same way.
 - Gold marks the best answers in chapter 3: a wash on their rows, a band behind their lines and a rim on their badges. Auntie Ding's own color is gold, so there she turns blue while she isn't best.
-- On a touch screen, a tap or a sideways drag moves a slider, and scrolling over one doesn't.
 
 ## The code
 

@@ -1,8 +1,9 @@
-// A touch screen of 390 by 800. A page test has only one finger, no glide and no slow processor.
+// A touch screen of 390 by 800. A page test has no glide, no lasting zoom and no slow processor.
 import { setTimeout as sleep } from "node:timers/promises";
 
 const lateDay = "?day=m-279-40-30-900-900-900-900-900-65-55-72-92-40-m";
 const counts = "[...document.querySelectorAll('.count > span')].map((count) => count.textContent)";
+const thumbs = "[...document.querySelectorAll('[type=range]')].map((input) => input.value).join()";
 
 export const slider = (label) => `[aria-label="${label}"]`;
 
@@ -71,9 +72,10 @@ export async function openLateLink(openTab) {
 
     async expectSameDay() {
       await settle();
-      await tab.expect(`[location.search, ${counts}, !!window.hasChanged]`, [
+      await tab.expect(`[location.search, ${counts}, ${thumbs}, !!window.hasChanged]`, [
         lateDay,
         ["60 of 60", "47 of 60", "8 of 60"],
+        "0,65,55,72,92,40,900,900,900,900,900,40,30,309",
         false,
       ]);
     },
