@@ -15,14 +15,15 @@ export async function openLateLink(openTab) {
   await tab.tell("Emulation.setTouchEmulationEnabled", { enabled: true, maxTouchPoints: 5 });
   await tab.visit(`/${lateDay}`);
 
-  // Each step is a time in milliseconds, an event, and the [x, y] of each finger that's then down.
+  // Each step is a time in milliseconds, an event, and the [x, y] of each finger, or null for one
+  // that it leaves out. A touchEnd that names no finger lifts them all.
   // They're sent and stamped by the clock, without waiting for the page to take the one before.
   async function play(steps) {
     const start = Date.now();
     const replies = [];
     for (const [time, type, ...fingers] of steps) {
       await sleep(Math.max(start + time - Date.now(), 0));
-      const touchPoints = fingers.map(([x, y], id) => ({ x, y, id }));
+      const touchPoints = fingers.flatMap((point, id) => (point ? { x: point[0], y: point[1], id } : []));
       const timestamp = (start + time) / 1000;
       replies.push(tab.tell("Input.dispatchTouchEvent", { type, touchPoints, timestamp }));
     }
