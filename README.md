@@ -37,6 +37,7 @@ It's written in Stet, whose pages are experimental, and it has been tried only i
 
 - A tap on a still page moves a slider when the finger lifts, and a sideways drag moves it as it goes. Scrolling over a slider doesn't move it.
 - A finger that lands while the page is gliding only stops it, even if it rests there or rolls a little. It has to go 32 pixels sideways to become a drag.
+- A pinch zooms the page anywhere, and moves no slider. If a second finger lands once a drag is under way, the slider goes back to where it was, though the drag will have cleared chapter 4. On a zoomed page, one finger that goes sideways on a slider still drags it.
 
 ## Opening a link
 

@@ -22,7 +22,6 @@
   appearance: none;
   opacity: 0;
   cursor: ew-resize;
-  touch-action: pan-y;
 }
 
 .track :global(input)::-webkit-slider-thumb { width: 2rem; height: 1.75rem; appearance: none }

@@ -1,16 +1,21 @@
-// The browser's own slider, made safe to scroll over. Chromium moves a slider as soon as a finger
-// lands on it, whatever that finger is there for. So its moves count only once the finger has
-// turned out to be a tap on a still page, or a sideways drag.
+// The browser's own slider, made safe to scroll and pinch over. Chromium moves a slider as soon as
+// a finger lands on it, whatever that finger is there for. So its moves count only once the finger
+// has turned out to be a tap on a still page, or a sideways drag.
 import browser
 import ./scrolling { Place }
 
-// How many pixels sideways make a drag. A finger that stops a glide tends to roll a little.
+// How many pixels sideways make a drag. It takes more while there's doubt: a finger that stops a
+// glide tends to roll, and one that has only just landed may be the first of a pinch.
 const least_drag = 8.0
-const least_drag_after_glide = 32.0
+const least_doubtful_drag = 32.0
+
+// How many milliseconds a pinch's second finger may be behind its first.
+const pinch_lag = 150.0
 
 data Landing {
   x: F64,
   y: F64,
+  time: F64,
   page_place: Place,
   was_gliding: Bool,
   // Where the browser would have put the thumb.
@@ -24,10 +29,16 @@ pub view Slider(position: Int, on.slide: Int, ...input) {
   var landed_at = 0.0
 
   fn land(event: TouchEvent) {
-    touch = event.changed_touches.first() else return
+    [touch] = event.touches else {
+      give_up()
+      @finger = :stray
+      return
+    }
+
     @finger = :resting(Landing {
       x: touch.client_x,
       y: touch.client_y,
+      time: event.time_stamp,
       page_place: scrolling.place(),
       was_gliding: scrolling.was_moving_at(@landed_at),
     })
@@ -37,7 +48,8 @@ pub view Slider(position: Int, on.slide: Int, ...input) {
     :resting(landing) = @finger else return
     touch = event.changed_touches.first() else return
     (across, down) = ((touch.client_x - landing.x).abs(), (touch.client_y - landing.y).abs())
-    least = if landing.was_gliding { least_drag_after_glide } else { least_drag }
+    is_in_doubt = landing.was_gliding or event.time_stamp - landing.time < pinch_lag
+    least = if is_in_doubt { least_doubtful_drag } else { least_drag }
     if across > down and across >= least { @finger = :dragging(position) }
   }
 
@@ -62,9 +74,10 @@ pub view Slider(position: Int, on.slide: Int, ...input) {
 
   // The browser's slider goes by touch events, which go on after their pointer has been canceled.
   fn follow_fingers(element: HTMLElement) {
+    window.on_touchstart(event => if event.touches.size > 1 { give_up() }, passive: true)
     element.on_touchstart(event => land(event), passive: true)
     element.on_touchmove(event => move(event), passive: true)
-    element.on_touchend(_ => lift())
+    element.on_touchend(event => if event.target_touches.is_empty() { lift() })
     element.on_touchcancel(_ => @finger = :away)
   }
 
