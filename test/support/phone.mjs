@@ -18,8 +18,8 @@ export async function openLateLink(openTab) {
   // Each step is a time in milliseconds, an event, and the [x, y] of each finger, or null for one
   // that it leaves out. A touchEnd that names no finger lifts them all.
   // They're sent and stamped by the clock, without waiting for the page to take the one before.
-  async function play(steps) {
-    const start = Date.now();
+  // With a `start` in the past, the page hears of them late, as a slow one does.
+  async function play(steps, start = Date.now()) {
     const replies = [];
     for (const [time, type, ...fingers] of steps) {
       await sleep(Math.max(start + time - Date.now(), 0));
