@@ -7,8 +7,6 @@ main {
   padding: clamp(1.25rem, 3vw, 2.5rem) clamp(0.75rem, 3vw, 2rem);
 }
 
-.skipping :global(:is(input, button, label)) { pointer-events: none }
-
 .opening { display: grid; grid-template-columns: minmax(0, 5fr) minmax(0, 7fr); gap: 2rem 4rem; align-items: start }
 header { display: grid; gap: 1.4rem }
 h1 { font-size: clamp(2.6rem, 6vw, 4.6rem); line-height: 1; letter-spacing: -0.025em }

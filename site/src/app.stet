@@ -1,5 +1,6 @@
 must be proved  // README.md calls these rules proved, so no claim may slip to being only tested.
 
+import browser
 import messages
 import ./chapters/closing { Closing }
 import ./chapters/guess { Guess }
@@ -9,6 +10,7 @@ import ./chapters/playback
 import ./chapters/replay { Replay }
 import ./chapters/watch { Watch }
 import ./parts/language { LanguageLink }
+import ./parts/presses
 import ./parts/steamers { Steamers }
 
 table Say | text: Literal? {
@@ -27,13 +29,13 @@ view ChineseFile() at "/index.zh.html" { <Story/> }
 
 view Story() {
   <title>{say(:title)}</title>
-  <main class.skipping={skip_to_replay.running}>
+  <main on.mount={presses.guard(element)} on.pointerdown={presses.land(event.time_stamp)}>
     <div class="opening">
       <header>
         <LanguageLink/>
         <h1>{say(:title)}</h1>
         <p>{say(:lead)}</p>
-        <Notice on.skip={skip_to_replay()}/>
+        <Notice on.skip={skip_to_replay(value)}/>
         <Steamers/>
       </header>
       <Guess on.next={start_watching()}/>
@@ -52,13 +54,11 @@ fn start_watching() {
   playback.play()
 }
 
-action skip_to_replay() {
-  skip if running
-
+fn skip_to_replay(pressed_at: F64) {
   guess.skip()
   Window.focus("replay")
   Window.scroll_to("replay")
 
   // A control is now where the button was, and the second half of a double tap mustn't work it.
-  await sleep(500ms)
+  presses.ignore_until(pressed_at + 500.0)
 }

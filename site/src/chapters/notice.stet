@@ -23,7 +23,8 @@ task start_at_top {
   router.push(Href.on_this_site(router.url) else return)
 }
 
-pub view Notice(on.skip) {
+// `on.skip` is given the time of the press.
+pub view Notice(on.skip: F64) {
   // The reader can't change the day before the qualities are revealed, so this one is the link's.
   live is_day_waiting = not guess.is_revealed and state.setup != story.setup
 
@@ -37,7 +38,9 @@ pub view Notice(on.skip) {
       <Icon name={icons.link}/>
       <div>
         <p>{say(:waiting)}</p>
-        <button on.click={on.skip()}>{say(:skip)}<Icon name={icons.arrow_down}/></button>
+        <button on.click={on.skip(event.time_stamp)}>
+          {say(:skip)}<Icon name={icons.arrow_down}/>
+        </button>
       </div>
     </div>
   }

@@ -164,6 +164,15 @@ test "nor does it work the moderator's switch, even by its words" {
   }
 }
 
+test "the keys work at once after the button's press" {
+  tab = open_tab(shared)
+  tab.click(skip_button)
+  tab.press_in("Raise Ah Fei’s quality", "enter")
+  tab.press_in("Ah Fei’s quality", "right")
+  tab.press_in(moderator_switch, "space")
+  expect tab.value("Ah Fei’s quality") == "67" and tab.is_checked(moderator_switch)
+}
+
 test "after a reload from far down a phone's page, the notice is in view" {
   tab = open_on_phone(each(shared, "/?day=279"))
   tab.resize(390, 800)

@@ -2,6 +2,7 @@
 // a finger lands on it, whatever that finger is there for. So its moves count only once the finger
 // has turned out to be a tap on a still page, or a sideways drag.
 import browser
+import ./presses
 import ./scrolling { Place }
 
 // How many pixels sideways make a drag. It takes more while there's doubt: a finger that stops a
@@ -26,21 +27,21 @@ type Finger = away | resting(Landing) | dragging(from: Int) | stray
 
 pub view Slider(position: Int, on.slide: Int, ...input) {
   var finger = Finger.away
-  var landed_at = 0.0
 
   fn land(event: TouchEvent) {
-    [touch] = event.touches else {
+    if event.touches.size > 1 or presses.is_ignored {
       give_up()
       @finger = :stray
       return
     }
 
+    touch = event.changed_touches.first() else return
     @finger = :resting(Landing {
       x: touch.client_x,
       y: touch.client_y,
       time: event.time_stamp,
       page_place: scrolling.place(),
-      was_gliding: scrolling.was_moving_at(@landed_at),
+      was_gliding: scrolling.was_moving_at(presses.landed_at),
     })
   }
 
@@ -85,7 +86,6 @@ pub view Slider(position: Int, on.slide: Int, ...input) {
     type="range"
     value={position}
     on.mount={follow_fingers(element)}
-    on.pointerdown={@landed_at = event.time_stamp}
     on.pointercancel={give_up()}
     on.input={match @finger {
       :away | :dragging(_) => on.slide(value)
