@@ -59,6 +59,20 @@ async function checkLanguages(openTab) {
   }
 }
 
+async function checkChineseFile(openTab) {
+  for (const languages of ["zh-CN", "en-US"]) {
+    const tab = await openTab(languages);
+    for (const text of [null, sharedDay, null]) {
+      await tab.visit(text ? `/index.zh.html?day=${text}` : "/index.zh.html");
+      await tab.expect(`[${heading}, ${day}]`, [chinese, text]);
+      await tab.click("header a[lang]");
+      await tab.expect(heading, english);
+      await tab.reload();
+      await tab.expect(`[${heading}, ${day}]`, [english, text]);
+    }
+  }
+}
+
 // A page test can't read a color. These are the letters of the badges that have any gold on them.
 function goldLetters(chapter) {
   return `[...new Set([...document.querySelectorAll('${chapter} .initial')].filter((badge) => {
@@ -80,5 +94,6 @@ async function checkGold(openTab) {
 await withBrowser(async (openTab) => {
   await checkDocuments(openTab);
   await checkLanguages(openTab);
+  await checkChineseFile(openTab);
   await checkGold(openTab);
 });
