@@ -73,6 +73,29 @@ async function checkChineseFile(openTab) {
   }
 }
 
+// README.md's rule for the language, at every address and whatever was chosen on an earlier visit.
+// Each visit keeps its path and its day, and is one step of the history.
+async function checkEveryOpening(openTab) {
+  const shown = `[${heading}, location.pathname, ${day}, history.length]`;
+  for (const languages of ["zh-CN", "en-US"]) {
+    for (const earlier of ["en", "zh"]) {
+      const tab = await openTab(languages);
+      let steps = 1;
+      for (const path of ["/", "/index.html", "/index.zh.html"]) {
+        for (const lang of [null, "en", "zh"]) {
+          await tab.visit(`/?lang=${earlier}`);
+          await tab.expect(heading, earlier === "zh" ? chinese : english);
+          await tab.visit(`${path}?day=${sharedDay}${lang ? `&lang=${lang}` : ""}`);
+          const isForChinese = path === "/index.zh.html" || languages === "zh-CN";
+          const wanted = lang ?? (isForChinese ? "zh" : earlier);
+          steps += 2;
+          await tab.expect(shown, [wanted === "zh" ? chinese : english, path, sharedDay, steps]);
+        }
+      }
+    }
+  }
+}
+
 // A page test can't read a color. These are the letters of the badges that have any gold on them.
 function goldLetters(chapter) {
   return `[...new Set([...document.querySelectorAll('${chapter} .initial')].filter((badge) => {
@@ -94,6 +117,7 @@ async function checkGold(openTab) {
 await withBrowser(async (openTab) => {
   await checkDocuments(openTab);
   await checkLanguages(openTab);
+  await checkEveryOpening(openTab);
   await checkChineseFile(openTab);
   await checkGold(openTab);
 });
