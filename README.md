@@ -43,12 +43,13 @@ It's written in Stet, whose pages are experimental, and it has been tried only i
 
 - A day with the story's qualities and no moderator is written as eight numbers: the crowd, the patience, the trial and the five arrivals. With other qualities it has a `q`, those eight, the five qualities from Ah Fei to Ermao, and another `q`, as in `/?day=q-279-40-30-0-40-120-300-600-65-55-72-75-40-q`. That form may hold the story's qualities too. It's damaged if it lacks either `q`, or has a number too few, too many or out of range, and so wherever it's cut short. A link that loses only what follows the last `q`, such as `&lang=zh`, still has its whole day, and opens it.
 - A day with the moderator always has that long form, with an `m` in place of each `q`, as in `/?day=m-279-40-30-900-900-900-900-900-65-55-72-92-40-m`. It's damaged in the same ways, and so is a link with an `m` at only one end.
-- `/index.html` opens just what `/` does, with any `day` and `lang`, and `/index.zh.html` opens the Chinese page. The address and a copied link keep that path.
+- `/index.html` opens just what `/` does, with any `day` and `lang`, and `/index.zh.html` opens in Chinese in any browser, whatever was chosen on an earlier visit, unless it has `lang=en`. The address and a copied link keep that path.
 - If the address holds a day other than the story's, even by one quality or just the moderator, the first screen says that it's waiting in chapter 3, until the qualities are revealed. The reader can rank as usual, or press the notice's button, which reveals the qualities and goes to chapter 3. Chapter 1 then gives no marks, and lists the answers as they were posted, even if she had moved some. The sliders, buttons and switch ignore a finger or a mouse that lands within half a second of that press, however slow the phone is, so that a double tap can't change the day.
 - A reload is like opening the link. It keeps the day, but not the ranking or chapter 4's results. With a `day` in the address it goes back to the top, where the notice is.
 - A `day` that can't be read, even an empty one, opens the story's own day, and the first screen says that the link is damaged. That notice stays until the reader changes the day, and doesn't come back if she undoes the change.
 - **A link that has lost only a digit or two may still spell a day, and nothing can tell.** It opens the day that it spells: `/?day=279-40-30-0-40-120-300-60` posts Ermao at 09:00 in place of 18:00, and cautious approval's count falls from 521 to 251. A link in the long form can be mistaken in this way only if the digit is lost from its middle.
-- `lang=en` or `lang=zh` always wins, even on a reload, and any other `lang` is ignored. Without one, a browser whose first language is Chinese, of any region, gets Chinese, even if it was switched to English on an earlier visit. That puts `lang=zh` in the address, and so in a copied link. On a static site, English shows until the Chinese text has loaded, and any other browser gets the language that it last used here, or else English.
+- `lang=en` or `lang=zh` always wins, even on a reload. Without one, a browser whose first language is Chinese, of any region, gets Chinese, even if it was switched to English on an earlier visit. That puts `lang=zh` in the address, and so in a copied link. On a static site, English shows until the Chinese text has loaded, and any other browser gets the language that it last used here, or else English.
+- **Any other `lang` chooses nothing, but it drops the remembered language.** So after `/?lang=fr`, an English browser that last used Chinese is back in English.
 - Choosing a language keeps the day and any notice, and adds no step to the history.
 
 ## The rules it keeps

@@ -70,6 +70,11 @@ async function checkChineseFile(openTab) {
       await tab.reload();
       await tab.expect(`[${heading}, ${day}]`, [english, text]);
     }
+
+    // The link's own address is for English, even when the browser loads it from this page.
+    await tab.visit("/index.zh.html");
+    await tab.run("window.isOld = true, location.href = document.querySelector('header a[lang]')");
+    await tab.expect(`[${heading}, !!window.isOld]`, [english, false]);
   }
 }
 

@@ -3,20 +3,37 @@ import icons { Icon }
 import locale
 import router
 
-// The language to open in, given the address's `lang` and the browser's first language. It's none
-// if the choice is left to the host, and to what the device remembers.
-fn opening_language(lang: Str?, browser_language: Str) -> Text? {
+const chinese_path = "/index.zh.html"
+
+// The language to open in, given the address's path and `lang`, and the browser's first language.
+// It's none if the choice is left to the host, and to what the device remembers.
+fn opening_language(path: Str, lang: Str?, browser_language: Str) -> Text? {
   if lang is some(named) and named is "en" | "zh" { return named }
+  if path == chinese_path { return "zh" }
   if browser_language.lower_ascii().cut('-').0 == "zh" { "zh" } else { none }
 }
 
 // A static host sends every browser the same document, so the page has to choose.
 task choose_language {
-  // On a reload Stet takes `lang` out of the address, so this reads the one that was loaded.
-  loaded = window.performance.get_entries_by_type("navigation").first()?.name
-  lang = URL(loaded else window.location.href).search_params.get("lang")
-  language = opening_language(lang, navigator.language) else return
+  asked = address_asked_for()
+  language = opening_language(asked.pathname, asked.search_params.get("lang"), navigator.language)
+    else return
   if router.query("lang") != language { router.replace(address_in(language)) }
+}
+
+// The address as the reader gave it. Before the page starts, Stet takes out a `lang` that the
+// device remembers, or sends an address that has none on to one with the remembered language.
+fn address_asked_for() -> URL {
+  loaded = window.performance.get_entries_by_type("navigation")
+      .first()?.as<PerformanceNavigationTiming>()
+    else return URL(window.location.href)
+  if loaded.type == :navigate and document.referrer.starts_with("{window.origin}{chinese_path}") {
+    // An open page at this path always has a `lang`, so a referrer with none was sent on.
+    before = URL(document.referrer)
+    if not before.search_params.has("lang") { return before }
+  }
+
+  URL(loaded.name)
 }
 
 fn address_in(language: Str) -> Href { router.with_current_query("?lang={language}") }

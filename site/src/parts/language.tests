@@ -22,14 +22,20 @@ fn open_in(language: Str, address: Str) -> BrowserTab {
 
 test "a Chinese browser of any region gets Chinese, unless the address names English" {
   tag = each("zh", "zh-CN", "zh-TW", "zh-hk", "zh-Hant-MO", "ZH-SG")
-  expect opening_language(none, tag) == "zh" and opening_language("en", tag) == "en"
-  for unknown in ["", "z", "zh。", "fr"] { expect opening_language(unknown, tag) == "zh" }
+  expect opening_language("/", none, tag) == "zh" and opening_language("/", "en", tag) == "en"
+  for unknown in ["", "z", "zh。", "fr"] { expect opening_language("/", unknown, tag) == "zh" }
 }
 
 test "nothing is chosen for another browser, unless the address names a language" {
   tag = each("en-US", "ja", "zha", "de-ZH", "")
-  expect opening_language(none, tag) is none and opening_language("fr", tag) is none
-  expect opening_language("zh", tag) == "zh" and opening_language("en", tag) == "en"
+  expect opening_language("/", none, tag) is none and opening_language("/", "fr", tag) is none
+  expect opening_language("/", "zh", tag) == "zh" and opening_language("/", "en", tag) == "en"
+}
+
+test "the Chinese page's address is Chinese in any browser, unless it names English" {
+  (path, tag) = ("/index.zh.html", each("en-US", "zh-CN", "ja"))
+  expect opening_language(path, none, tag) == "zh" and opening_language(path, "fr", tag) == "zh"
+  expect opening_language(path, "en", tag) == "en"
 }
 
 test "an English browser gets English, at the address that it asked for" {
