@@ -33,7 +33,6 @@ pub proof fn nobody_votes_twice(
     or visits[other].tallies[id] == day.found_at(other, visits, contest.setup.answers)[id]
 
   is_read_once_posted(contest, method, id, one)
-  one_more_reader(contest, method, id, one)
   one_more_reader(contest, method, id, other)
 }
 
@@ -108,13 +107,6 @@ pub proof fn zero_means_unread(contest: Contest, method: Method) {
     best_is_read_once_posted(contest, method, first)
     only_moderator_returns(contest, method, first, setup.best_posted())
   }
-
-  prove every now in 0..day_length {
-    run.visits[now].visitor.was_here_since(setup.best_posted())
-      == is_back(setup, now, setup.best_posted())
-  } by {
-    only_moderator_returns(contest, method, now, setup.best_posted())
-  }
 }
 
 // Whether this minute's visitor is the moderator, and has been here already since `since`.
@@ -183,7 +175,6 @@ proof fn one_more_reader(contest: Contest, method: Method, id: AnswerId, now: In
   }
 
   only_moderator_returns(contest, method, now, setup.answers[id].posted)
-  prove day.is_day(visits, setup.ranking(method), setup.answers, setup.visitors())
   day.counts_are_of_visitors(
     visits,
     setup.ranking(method),
@@ -191,14 +182,6 @@ proof fn one_more_reader(contest: Contest, method: Method, id: AnswerId, now: In
     setup.visitors(),
     id,
     now,
-  )
-  day.counts_are_of_visitors(
-    visits,
-    setup.ranking(method),
-    setup.answers,
-    setup.visitors(),
-    id,
-    now + 1,
   )
 }
 
@@ -212,10 +195,7 @@ proof fn one_more_person(setup: Setup, now: Int, since: Minute, test: fn(Int) ->
   claim people(setup, now + 1, test)
     == people(setup, now, test) + Int(test(now) and not is_back(setup, now, since))
 
-  if is_back(setup, now, since) {
-    prove setup.is_moderator_at(now - 60)
-    prove test(now - 60) and is_same_person(setup, now - 60, now)
-  }
+  if is_back(setup, now, since) { prove setup.is_moderator_at(now - 60) }
 }
 
 proof fn counted_so_far(contest: Contest, method: Method, now: Int) {
@@ -246,14 +226,6 @@ spec fn comers(setup: Setup, now: Int) -> Int {
   max(now - setup.best_posted(), 0) - if setup.has_moderator { max(hours - 1, 0) } else { 0 }
 }
 
-proof fn one_more_comer(setup: Setup, now: Int) {
-  require 0 <= now < day_length
-
-  spec posted = setup.best_posted()
-  claim comers(setup, now + 1)
-    == comers(setup, now) + Int(now >= posted and not is_back(setup, now, posted))
-}
-
 proof fn comers_are_people(setup: Setup, now: Int) {
   require 0 <= now <= day_length
 
@@ -262,7 +234,6 @@ proof fn comers_are_people(setup: Setup, now: Int) {
 
   if now > 0 {
     comers_are_people(setup, now - 1)
-    one_more_comer(setup, now - 1)
     one_more_person(setup, now - 1, posted, minute => minute >= posted)
   }
 }
@@ -280,7 +251,6 @@ proof fn audience_so_far(contest: Contest, method: Method, now: Int) {
   if now > 0 {
     audience_so_far(contest, method, now - 1)
     best_is_read_once_posted(contest, method, now - 1)
-    one_more_comer(setup, now - 1)
     only_moderator_returns(contest, method, now - 1, setup.best_posted())
   }
 }

@@ -169,9 +169,7 @@ pub proof fn answer_appears_when_posted(
   counts_are_of_visitors(visits, ranking, answers, crowd, id, now)
   spec found = found_at(now, visits, answers)
   spec posted = found.filter(tally => tally.posted <= now)
-  prove is_by_id(found)
   prove is_permutation(visits[now].page, posted)
-  prove found == [found[0], found[1], found[2], found[3], found[4]]
   prove posted.count(tally => tally.answer == id) == Int(answers[id].posted <= now)
 }
 
