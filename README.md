@@ -9,11 +9,11 @@ A web page that shows why good late answers go unseen. On New Year's Eve someone
 
 The address keeps your day, so you can share it. The page is in English and Simplified Chinese (`/?lang=zh`).
 
-It's written in Stet, whose pages are experimental, and it has been tried only in Chromium.
+It's written in Stet, whose pages are experimental, and it has been tried only in Chromium, with touch emulated. High-contrast themes aren't supported: in one, chapter 2's "How far each visitor read" is blank, and the legends lose their symbols.
 
     stet run --watch    # serves it on port 8080
     stet test           # needs Node 22.15 or later, and Chromium
-    stet test --scripts # also opens the built site as plain files
+    stet test --scripts # also opens the built site as plain files, and on a touch screen
     stet prove
     stet release        # writes site/dist, to be served at the top of any static site
 
@@ -47,7 +47,7 @@ It's written in Stet, whose pages are experimental, and it has been tried only i
 - If the address holds a day other than the story's, even by one quality or just the moderator, the first screen says that it's waiting in chapter 3, until the qualities are revealed. The reader can rank as usual, or press the notice's button, which reveals the qualities and goes to chapter 3. Chapter 1 then gives no marks, and lists the answers as they were posted, even if she had moved some. The sliders, buttons and switch ignore a finger or a mouse that lands within half a second of that press, however slow the phone is, so that a double tap can't change the day.
 - A reload is like opening the link. It keeps the day, but not the ranking or chapter 4's results. With a `day` in the address it goes back to the top, where the notice is.
 - A `day` that can't be read, even an empty one, opens the story's own day, and the first screen says that the link is damaged. That notice stays until the reader changes the day, and doesn't come back if she undoes the change.
-- **A link that has lost only a digit or two may still spell a day, and nothing can tell.** It opens the day that it spells: `/?day=279-40-30-0-40-120-300-60` posts Ermao at 09:00 in place of 18:00, and cautious approval's count falls from 521 to 251. A link in the long form can be mistaken in this way only if the digit is lost from its middle.
+- **A link that has lost only a digit or two may still spell a day, and nothing can tell,** since links have no check digit. It opens the day that it spells: `/?day=279-40-30-0-40-120-300-60` posts Ermao at 09:00 in place of 18:00, and cautious approval's count falls from 521 to 251. A link in the long form can be mistaken in this way only if the digit is lost from its middle.
 - `lang=en` or `lang=zh` always wins, even on a reload. Without one, a browser whose first language is Chinese, of any region, gets Chinese, even if it was switched to English on an earlier visit. That puts `lang=zh` in the address, and so in a copied link. On a static site, English shows until the Chinese text has loaded, and any other browser gets the language that it last used here, or else English.
 - **Any other `lang` chooses nothing, but it drops the remembered language.** So after `/?lang=fr`, an English browser that last used Chinese is back in English.
 - Choosing a language keeps the day and any notice, and adds no step to the history.
@@ -58,7 +58,7 @@ These hold for any arrival times, qualities, settings and crowd, with the modera
 
 | Rule | What's proved | In site/src/rules |
 |-|-|-|
-| A visitor votes at most once on an answer, and only on one that they reached. | All day long, at most one of a person's visits changes an answer's votes or readers, and the moderator is one person. That visit reached the answer, and adds at most one vote. At any time, an answer's readers are exactly the people who have reached it, and its votes are exactly theirs. | counting.stet, day.stet, tally.stet |
+| A visitor votes at most once on an answer, and only on one that they reached. | All day long, at most one of a person's visits changes an answer's votes or readers, and all the moderator's visits are one person's. That visit reached the answer, and adds at most one vote. At any time, an answer's readers are exactly the people who have reached it, and its votes are exactly theirs. | counting.stet, day.stet, tally.stet |
 | Ranking methods never see hidden quality. | Give the answers any other qualities, and each method shows the very same pages until some visitor has reacted differently. Quality decides only which way a vote goes. A page comes from the time, the method, the trial's length and the public tallies, and cautious approval from the votes alone. | contest.stet, crowd.stet, tally.stet |
 | Every method faces the same visitors. | In a comparison, each minute's visitor is the same under all three methods, with the same patience and tastes. The answers have no say in who comes, so changing a quality changes no visitor all day. | contest.stet |
 | The verdict reports which method actually showed the best answer most often. | A person who reaches any answer of the highest quality is counted exactly once, whoever wrote it and however often they come, and nobody else is counted. The winners are just the methods that showed one to somebody and that no other beats, so a tie names them all. There's no winner exactly when nobody reached one. The runner-up is the best of the rest. | contest.stet, counting.stet |
@@ -88,6 +88,7 @@ The proofs cover the simulation and a link's text, and nothing that the browser 
 - that a crowd has the stated odds, so that an answer's share of upvotes follows its quality, and that another crowd's number brings other visitors
 - the marks for your ranking
 - that the sliders, the switch and the ready-made days set the day that you chose, and that nothing else changes it
+- that scrolling, stopping a scroll, pinching and a double tap on the notice's button leave the day alone
 - reading the day from the address, keeping it there, and copying its link
 - that chapter 4 tries 100 crowds, and forgets them when the day changes
 - the choice of language, and that the built site opens as plain files
