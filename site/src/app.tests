@@ -1,5 +1,5 @@
 import test_tabs { css, open_tab, wait }
-import ./chapters/helpers { authors, counts, open_on_phone, open_revealed, verdict }
+import ./helpers { authors, counts, open_on_phone, open_revealed, verdict }
 
 with test_tabs
 

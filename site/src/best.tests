@@ -1,6 +1,6 @@
 // What chapters 3 and 4 say and mark when the best answer is another's, or is shared.
 import test_tabs { BrowserTab, css, open_tab }
-import ./chapters/helpers { authors, counts, open_revealed, shares, verdict }
+import ./helpers { authors, counts, open_revealed, shares, tick_counts, verdict }
 
 with test_tabs
 
@@ -40,9 +40,8 @@ test "each best answer is named and marked, and no other" {
 test "a strip has one tick for each visitor who's counted, from the earliest best answer on" {
   tab = open_with("65-55-72-72-40")
   expect shares(tab) == ["331 of 840", "624 of 840", "673 of 840"]
-  for at, method in ["raw", "cautious", "trial"] {
-    marks = tab.attribute(css(".{method} .ticks path"), "d") else ""
-    expect "{marks.bytes.count(letter => letter == 'M')}" == counts(tab)[at]
+  expect tick_counts(tab) == counts(tab)
+  for method in ["raw", "cautious", "trial"] {
     expect tab.attribute(css(".{method} .ticks rect"), "x") == "120"
   }
 }

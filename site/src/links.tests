@@ -1,8 +1,8 @@
 // What the page does with the address that it's opened at.
 import test_tabs { BrowserTab, css, open_blank_tab, open_tab, wait }
-import ./chapters/helpers {
-  counts, damaged_notice, moderator_switch, notice, open_on_phone, open_revealed, shares,
-  waiting_notice,
+import ./helpers {
+  counts, damaged_notice, long_queue_numbers, moderated_story_day, moderator_switch, notice,
+  open_on_phone, open_revealed, shares, skip_button, waiting_notice,
 }
 import ./parts/format
 import ./rules/contest { Setup }
@@ -15,7 +15,7 @@ test "a link that's cut short doesn't pass off the story's day as its sender's" 
   expect notice(open_tab("/?day=279-40-200-0-10-20-40")) == damaged_notice
 }
 
-const sent = "279-40-200-0-10-20-40-30"
+const sent = long_queue_numbers
 
 // The same day, with any one character lost, or with the rest lost from there on.
 fn shortened_days() -> List<Text> {
@@ -77,12 +77,13 @@ test "a link with qualities says that it's damaged wherever it's cut short" {
   }
 }
 
-const moderated = "m-279-40-30-850-860-870-880-890-65-55-72-92-40-m"
+// All five answer between 22:10 and 22:50, and the moderator looks in.
+const moderated_evening = "m-279-40-30-850-860-870-880-890-65-55-72-92-40-m"
 
 test "a link with the moderator is waiting, and opens with her and the story's qualities" {
-  tab = open_tab("/?day={moderated}")
+  tab = open_tab("/?day={moderated_evening}")
   expect notice(tab) == waiting_notice
-  tab.click("Go straight to chapter 3")
+  tab.click(skip_button)
   wait(1s)
   expect shares(tab) == ["9 of 80", "6 of 80", "33 of 80"] and tab.is_checked(moderator_switch)
   expect tab.texts(css(".qualities > p")) == ["Each answer’s hidden quality"]
@@ -92,13 +93,13 @@ test "a link with the moderator is waiting, and opens with her and the story's q
 }
 
 test "it opens the same day in Chinese" {
-  tab = open_tab("/?day={moderated}&lang=zh")
+  tab = open_tab("/?day={moderated_evening}&lang=zh")
   tab.click("直接去第 3 章")
   expect shares(tab) == ["9 / 80", "6 / 80", "33 / 80"] and tab.is_checked("版主每小时来看一次")
 }
 
 test "a day that differs from the story's only by the moderator is waiting too" {
-  expect notice(open_tab("/?day=m-279-40-30-0-40-120-300-600-65-55-72-92-40-m")) == waiting_notice
+  expect notice(open_tab(moderated_story_day)) == waiting_notice
 }
 
 test "a link with the moderator is damaged if it's cut short, or lacks an m or its qualities" {
@@ -109,7 +110,8 @@ test "a link with the moderator is damaged if it's cut short, or lacks an m or i
     "m-279-40-30-900-900-900-900-900-m",
   ]
   tab = open_blank_tab()
-  for day in List.filled_by(moderated.size, size => "{moderated[..size]}") + misspelled {
+  for day in List.filled_by(moderated_evening.size, size => "{moderated_evening[..size]}")
+      + misspelled {
     tab.visit("/?day={day}")
     expect notice(tab) == damaged_notice
     tab.click("Reveal their hidden quality")
@@ -133,10 +135,10 @@ test "a damaged link says so until the reader changes the day" {
   expect notice(tab) == damaged_notice
   tab.click("Reveal their hidden quality")
   expect notice(tab) == damaged_notice
-  expect tab.texts(css(".count > span")) == ["112 of 660", "521 of 660", "638 of 660"]
+  expect shares(tab) == ["112 of 660", "521 of 660", "638 of 660"]
   tab.click("Nobody scrolls")
   expect notice(tab) == ""
-  expect tab.texts(css(".count > span")) == ["0 of 660", "0 of 660", "630 of 660"]
+  expect shares(tab) == ["0 of 660", "0 of 660", "630 of 660"]
 }
 
 test "what leaves the day as it is leaves the notice too, and so does a reload" {

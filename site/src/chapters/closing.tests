@@ -1,5 +1,5 @@
 import test_tabs { css, open_tab, wait }
-import ./helpers { counts, open_revealed }
+import ../helpers { counts, open_revealed }
 
 with test_tabs
 

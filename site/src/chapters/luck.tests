@@ -1,21 +1,36 @@
-import test_tabs { css, wait }
-import ./helpers {
+import test_tabs { BrowserTab, css, wait }
+import ../helpers {
   moderated_late_day, moderated_story_day, moderator_switch, open_revealed, verdict,
 }
 
 with test_tabs
+
+const start_button = "Try 100 other crowds"
+
+// Tries all the crowds, and returns each method's average, wins and ties.
+fn try_all_crowds(tab: BrowserTab) -> Text {
+  tab.click(start_button)
+  wait(3s)
+  expect tab.is_visible("100 of 100 crowds tried")
+  figures(tab)
+}
+
+fn figures(tab: BrowserTab) -> Text { tab.texts(css("#luck td b")).join(" ") }
+
+fn dot_count(tab: BrowserTab) -> Int { tab.count(css(".dots i")) }
+
+fn is_cleared(tab: BrowserTab) -> Bool {
+  dot_count(tab) == 0 and figures(tab) == "– – – – – – – – –"
+}
 
 test "when nobody scrolls, a trial in the last half hour wins with every crowd" {
   set_time_limit(120s)
   tab = open_revealed()
   tab.click("Nobody scrolls")
   tab.type("When Auntie Ding answers", "930")
-  tab.click("Try 100 other crowds")
-  wait(3s)
-  expect tab.is_visible("100 of 100 crowds tried") and tab.is_disabled("Try 100 other crowds")
+  expect try_all_crowds(tab) == "0 0 0 0 0 0 30 100 0" and tab.is_disabled(start_button)
   expect tab.texts(css("#luck td h3")) == ["Raw score", "Cautious approval", "Newcomer’s trial"]
-  expect tab.texts(css("#luck td b")) == ["0", "0", "0", "0", "0", "0", "30", "100", "0"]
-  expect tab.count(css(".dots i")) == 300
+  expect dot_count(tab) == 300
 
   // Thirty visitors are 3.125% of the day's.
   expect tab.count(css(".dots i[style*='3.125%']")) == 100
@@ -28,69 +43,57 @@ test "if no method shows anyone the best answer, none wins or ties with any crow
   if is_too_late { tab.type("When Auntie Ding answers", "960") }
   expect verdict(tab).starts_with("No method showed anyone the best answer.")
   expect tab.count(css(".won")) == 0
-  tab.click("Try 100 other crowds")
-  wait(3s)
-  expect tab.is_visible("100 of 100 crowds tried")
-  expect tab.texts(css("#luck td b")) == ["0", "0", "0", "0", "0", "0", "0", "0", "0"]
+  expect try_all_crowds(tab) == "0 0 0 0 0 0 0 0 0"
 }
 
 test "changing the day stops a run and clears its results" {
   tab = open_revealed()
-  tab.click("Try 100 other crowds")
+  tab.click(start_button)
   wait(100ms)
-  expect tab.count(css(".dots i")) > 0
+  expect dot_count(tab) > 0
   tab.type("When Ermao answers", "0")
   wait(100ms)
-  expect tab.count(css(".dots i")) == 0 and tab.texts(css("#luck td b")).all(cell => cell == "–")
-  expect tab.is_enabled("Try 100 other crowds")
+  expect is_cleared(tab)
+  expect tab.is_enabled(start_button)
 }
 
 test "a run that's started again after a change has none of the old day's crowds" {
   set_time_limit(120s)
   tab = open_revealed()
-  tab.click("Try 100 other crowds")
+  tab.click(start_button)
   wait(100ms)
   tab.click("Everyone reads everything")
-  tab.click("Try 100 other crowds")
-  wait(3s)
-  expect tab.is_visible("100 of 100 crowds tried") and tab.count(css(".dots i")) == 300
 
   // When everyone reads everything, the methods tie with every crowd.
-  expect tab.texts(css("#luck td b")) == ["660", "0", "100", "660", "0", "100", "660", "0", "100"]
+  expect try_all_crowds(tab) == "660 0 100 660 0 100 660 0 100" and dot_count(tab) == 300
 }
 
 test "the crowds use the reader's qualities, and changing one clears them" {
   set_time_limit(120s)
-  (slider, quality, figures) = each(
+  (slider, quality, expected) = each(
     ("Auntie Ding’s quality", "75", "82 1 0 197 14 0 367 85 0"),
     ("Ah Fei’s quality", "95", "960 5 95 957 0 95 880 0 0"),
     ("Auntie Ding’s quality", "72", "304 1 0 598 20 1 680 78 1"),
   )
   tab = open_revealed()
   tab.type(slider, quality)
-  tab.click("Try 100 other crowds")
-  wait(3s)
-  expect tab.texts(css("#luck td b")).join(" ") == figures
+  expect try_all_crowds(tab) == expected
   tab.type(slider, "92")
-  expect tab.count(css(".dots i")) == 0 and tab.texts(css("#luck td b")).all(cell => cell == "–")
+  expect is_cleared(tab)
 }
 
 test "the crowds have the moderator, and turning her off clears them" {
   set_time_limit(120s)
   tab = open_revealed(moderated_late_day)
-  tab.click("Try 100 other crowds")
-  wait(3s)
-  expect tab.texts(css("#luck td b")).join(" ") == "46 2 60 51 37 60 10 1 0"
+  expect try_all_crowds(tab) == "46 2 60 51 37 60 10 1 0"
   tab.click(moderator_switch)
-  expect tab.count(css(".dots i")) == 0 and tab.texts(css("#luck td b")).all(cell => cell == "–")
+  expect is_cleared(tab)
 }
 
 test "each crowd counts the moderator once" {
   set_time_limit(120s)
   tab = open_revealed(moderated_story_day)
-  tab.click("Try 100 other crowds")
-  wait(3s)
-  expect tab.texts(css("#luck td b")).join(" ") == "107 0 0 510 4 0 624 96 0"
+  expect try_all_crowds(tab) == "107 0 0 510 4 0 624 96 0"
 }
 
 test "each method's dots have a scale, whose numbers are in place and apart at any width" {

@@ -1,12 +1,10 @@
 import test_tabs { BrowserTab, css, open_tab, wait }
-import ./helpers {
-  moderator_switch, notice, open_on_phone, open_revealed, shares, verdict, waiting_notice,
+import ../helpers {
+  long_queue_day, long_queue_numbers, moderator_switch, notice, open_on_phone, open_revealed,
+  shares, skip_button, verdict, waiting_notice,
 }
 
 with test_tabs
-
-const shared = "/?day=279-40-200-0-10-20-40-30"
-const skip_button = "Go straight to chapter 3"
 
 fn is_in_view(tab: BrowserTab, target: Str) -> Bool {
   box = tab.bounding_box(target)
@@ -31,13 +29,13 @@ test "the story's own day has no notice, even from a link" {
 test "a shared day adds its notice to the first screen, and nothing else" {
   tab = open_tab("/")
   ballot = tab.texts(css("section"))
-  tab.visit(shared)
+  tab.visit(long_queue_day)
   expect tab.texts(css("#notice")) == ["{waiting_notice} {skip_button}"]
   expect tab.texts(css("section")) == ballot and tab.count(css(".quality")) == 0
 }
 
 test "the notice's button goes straight to the shared day" {
-  tab = open_tab(each(shared, "/index.html?day=279-40-200-0-10-20-40-30"))
+  tab = open_tab(each(long_queue_day, "/index.html?day={long_queue_numbers}"))
   tab.resize(each(390, 1280), 800)
   tab.click(skip_button)
   wait(1s)
@@ -48,7 +46,7 @@ test "the notice's button goes straight to the shared day" {
 }
 
 test "a reader who skips gets no marks, and no word of her order, even if she had begun one" {
-  tab = open_tab(shared)
+  tab = open_tab(long_queue_day)
   if each(false, true) {
     tab.press_in("Move Auntie Ding", "space")
     tab.press("up")
@@ -64,7 +62,7 @@ test "a reader who skips gets no marks, and no word of her order, even if she ha
 }
 
 test "a reader who ignores the notice is marked as usual, and still gets the shared day" {
-  tab = open_revealed(shared)
+  tab = open_revealed(long_queue_day)
   expect notice(tab) == "" and shares(tab) == ["180 of 920", "692 of 920", "485 of 920"]
   expect tab.has_text(css(".marks"), "You put the best answer 4th. You got 5 of 10 pairs")
   expect tab.has_text(css("#guess header"), "in the order that you chose.")
@@ -114,7 +112,7 @@ test "the reader's own day has no notice until she reloads" {
 }
 
 test "each notice is on the first screen and within its box, in either language" {
-  tab = open_tab("{each(shared, "/?day=279")}&lang={each("en", "zh")}")
+  tab = open_tab("{each(long_queue_day, "/?day=279")}&lang={each("en", "zh")}")
   for width in [320, 390, 1280] {
     tab.resize(width, 800)
     expect is_in_view(tab, css("#notice"))
@@ -125,17 +123,18 @@ test "each notice is on the first screen and within its box, in either language"
 }
 
 test "a double press on the button doesn't move the slider that takes its place" {
-  tab = open_tab(shared)
+  tab = open_tab(long_queue_day)
   tab.resize(390, 800)
   tab.double_click(skip_button)
   wait(1s)
-  expect tab.address() == shared and shares(tab) == ["180 of 920", "692 of 920", "485 of 920"]
+  expect tab.address() == long_queue_day
+    and shares(tab) == ["180 of 920", "692 of 920", "485 of 920"]
   tab.click("When Ah Fei answers")
   expect tab.value("When Ah Fei answers") == "480"
 }
 
 test "a press just after the button's doesn't work one of chapter 3's buttons either" {
-  tab = open_tab(shared)
+  tab = open_tab(long_queue_day)
   tab.click(skip_button)
   for button in ["Nobody scrolls", "Raise Ah Fei’s quality"] {
     (box, chapter) = (tab.bounding_box(button), tab.bounding_box(css("#replay")))
@@ -145,13 +144,13 @@ test "a press just after the button's doesn't work one of chapter 3's buttons ei
   }
 
   wait(1s)
-  expect tab.address() == shared
+  expect tab.address() == long_queue_day
   tab.click("Raise Ah Fei’s quality")
   expect tab.value("Ah Fei’s quality") == "66"
 }
 
 test "nor does it work the moderator's switch, even by its words" {
-  tab = open_tab(shared)
+  tab = open_tab(long_queue_day)
   tab.resize(1280, 2000)
   tab.click(skip_button)
   (box, chapter) = (tab.bounding_box(moderator_switch), tab.bounding_box(css("#replay")))
@@ -165,7 +164,7 @@ test "nor does it work the moderator's switch, even by its words" {
 }
 
 test "the keys work at once after the button's press" {
-  tab = open_tab(shared)
+  tab = open_tab(long_queue_day)
   tab.click(skip_button)
   tab.press_in("Raise Ah Fei’s quality", "enter")
   tab.press_in("Ah Fei’s quality", "right")
@@ -174,7 +173,7 @@ test "the keys work at once after the button's press" {
 }
 
 test "after a reload from far down a phone's page, the notice is in view" {
-  tab = open_on_phone(each(shared, "/?day=279"))
+  tab = open_on_phone(each(long_queue_day, "/?day=279"))
   tab.resize(390, 800)
   tab.focus("When Auntie Ding answers")
   wait(1s)
@@ -185,7 +184,9 @@ test "after a reload from far down a phone's page, the notice is in view" {
 
 test "opening a link and reloading it take one step of the history" {
   tab = open_tab("/?from=chat")
-  tab.visit(each(shared, "{shared}#", "{shared}#guess", "/?day", "/?day=2 7。%"))
+  tab.visit(
+    each(long_queue_day, "{long_queue_day}#", "{long_queue_day}#guess", "/?day", "/?day=2 7。%")
+  )
   tab.reload()
   tab.back()
   expect tab.address() == "/?from=chat"

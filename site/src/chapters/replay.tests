@@ -1,11 +1,11 @@
 import test_tabs { css }
-import ./helpers { counts, open_on_phone, open_revealed, verdict }
+import ../helpers { counts, open_on_phone, open_revealed, shares, verdict }
 
 with test_tabs
 
 test "the verdict names the method with the highest count, and its lead" {
   tab = open_revealed()
-  expect tab.texts(css(".count > span")) == ["112 of 660", "521 of 660", "638 of 660"]
+  expect shares(tab) == ["112 of 660", "521 of 660", "638 of 660"]
   expect verdict(tab)
     == "Newcomer’s trial showed the best answer most often. "
       + "638 visitors reached it, 117 more than with Cautious approval."

@@ -1,6 +1,6 @@
 import test_tabs { css, open_tab, wait }
 import ../rules/story
-import ./helpers { open_revealed }
+import ../helpers { open_revealed }
 
 with test_tabs
 

@@ -1,5 +1,5 @@
-import test_tabs { css, wait }
-import ../chapters/helpers { counts, moderator_switch, open_revealed, shares, verdict }
+import test_tabs { css }
+import ../helpers { authors, counts, has_link, moderator_switch, open_revealed, shares, verdict }
 
 with test_tabs
 
@@ -52,10 +52,7 @@ test "another crowd gives other counts, and the first day can be brought back" {
 
 test "visitors can come to a page with no answers" {
   tab = open_revealed()
-  for name in ["Ah Fei", "Little Bao", "Teacher Chen", "Auntie Ding", "Ermao"] {
-    tab.type("When {name} answers", "960")
-  }
-
+  for author in authors { tab.type("When {author} answers", "960") }
   expect counts(tab) == ["0", "0", "0"]
   tab.type("When Auntie Ding answers", "900")
   expect counts(tab) == ["60", "60", "60"]
@@ -68,10 +65,7 @@ test "the trial still wins a close call, which has a link of its own until it's 
   expect tab.texts(css(".won h3")) == ["Newcomer’s trial"]
   expect tab.is_visible("These aren’t the story’s qualities.")
   expect tab.texts(css("#guess .best .quality b")) == ["92%"]
-  wait(1s)
-  tab.click("Copy a link to your version of the day")
-  address = "/?day=q-279-40-30-0-40-120-300-600-65-55-72-75-40-q"
-  expect tab.address() == address and (tab.copied() else "").ends_with(address)
+  expect has_link(tab, "/?day=q-279-40-30-0-40-120-300-600-65-55-72-75-40-q")
 
   tab.type("Auntie Ding’s quality", "92")
   expect shares(tab) == ["112 of 660", "521 of 660", "638 of 660"]

@@ -1,5 +1,5 @@
 import test_tabs { css }
-import ../chapters/helpers { counts, moderated_story_day, open_revealed }
+import ../helpers { counts, moderated_story_day, open_revealed, tick_counts }
 import ../rules/crowd { Visitor }
 import ../rules/tally { Tally }
 
@@ -32,10 +32,7 @@ test "each method's drawing is of its own day" with test_tabs {
   // She is on top from the start, except during the thirty minutes of Ermao's trial.
   expect tab.attribute(css(".trial path.best"), "d") == "M300 0H600V1H630V0H960"
   expect tab.texts(css(".raw .finish > *")) == ["A", "C", "D", "B", "E"]
-  for at, method in ["raw", "cautious", "trial"] {
-    marks = tab.attribute(css(".{method} .ticks path"), "d") else ""
-    expect "{marks.bytes.count(letter => letter == 'M')}" == counts(tab)[at]
-  }
+  expect tick_counts(tab) == counts(tab)
 }
 
 test "the strip starts at the best answer, and has one tick for the moderator" with test_tabs {

@@ -1,5 +1,5 @@
 import test_tabs { BrowserTab, css, open_tab, wait }
-import ../chapters/helpers { authors, open_on_phone, open_revealed, shares }
+import ../helpers { authors, open_on_phone, open_revealed, shares, skip_button }
 
 with test_tabs
 
@@ -46,7 +46,7 @@ test "an arrival, a setting, the crowd and a reload all keep the qualities" {
   expect tab.address() == "/?day=q-280-45-35-0-50-120-300-600-65-99-72-92-40-q"
   before = shares(tab)
   tab.reload()
-  tab.click("Go straight to chapter 3")
+  tab.click(skip_button)
   expect percents(tab) == "65% 99% 72% 92% 40%" and shares(tab) == before
 }
 
@@ -87,7 +87,7 @@ test "on a phone, the verdict is in view and the slider stays put while a finger
 test "on a narrow screen, the verdict is in view and covers no control that the Tab key reaches" {
   tab = open_tab("/?day=280-40-30-0-40-120-300-600")
   tab.resize(390, 800)
-  tab.click("Go straight to chapter 3")
+  tab.click(skip_button)
   wait(1s)
   tab.focus("The first answer is best")
   for _ in 0..4 * authors.size {

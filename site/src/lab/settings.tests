@@ -1,15 +1,10 @@
-import test_tabs { BrowserTab, css, wait }
-import ../chapters/helpers {
-  late_day, moderated_late_day, moderator_switch, open_revealed, shares, verdict,
+import test_tabs { css }
+import ../helpers {
+  has_link, late_day, moderated_late_day, moderator_switch, open_revealed, shares, skip_button,
+  verdict,
 }
 
 with test_tabs
-
-fn has_link(tab: BrowserTab, address: Str) -> Bool {
-  wait(1s)
-  tab.click("Copy a link to your version of the day")
-  tab.address() == address and (tab.copied() else "").ends_with(address)
-}
 
 test "the switch changes the late day's counts and its link, until it's turned off again" {
   tab = open_revealed(late_day)
@@ -67,7 +62,7 @@ test "a quality, an arrival, a setting, the crowd and a reload all keep the mode
   expect has_link(tab, "/?day=m-280-45-35-0-50-120-300-600-65-99-72-92-40-m")
   before = shares(tab)
   tab.reload()
-  tab.click("Go straight to chapter 3")
+  tab.click(skip_button)
   expect tab.is_checked(moderator_switch) and shares(tab) == before
 }
 

@@ -1,5 +1,5 @@
 import test_tabs { css }
-import ../chapters/helpers { open_revealed, verdict }
+import ../helpers { open_revealed, verdict }
 import ../rules/story
 import ../rules/tally { Minute }
 

@@ -1,5 +1,5 @@
 import test_tabs { BrowserTab, css, wait }
-import ../chapters/helpers {
+import ../helpers {
   moderated_late_day, moderated_story_day, moderator_switch, open_revealed, shares,
 }
 

@@ -1,11 +1,12 @@
 import test_tabs { BrowserTab, css, open_blank_tab, wait }
-import ../chapters/helpers { counts, damaged_notice, notice, waiting_notice }
+import ../helpers {
+  counts, damaged_notice, long_queue_day, long_queue_numbers, notice, waiting_notice,
+}
 
 with test_tabs
 
 const english = "The First Answer Wins"
 const chinese = "先答者胜"
-const shared = "/?day=279-40-200-0-10-20-40-30"
 
 const chinese_waiting =
   "有改动过的一天在第 3 章等着你。你可以先给回答排序，也可以直接跳过去，那样会揭晓隐藏的质量。"
@@ -45,7 +46,7 @@ test "an English browser gets English, at the address that it asked for" {
 
 test "a Chinese browser gets each notice in Chinese, and a switch to English outlasts reloads" {
   (address, in_chinese, in_english) = each(
-    (shared, chinese_waiting, waiting_notice),
+    (long_queue_day, chinese_waiting, waiting_notice),
     ("/?day=279", chinese_damaged, damaged_notice),
     ("/?day=", chinese_damaged, damaged_notice),
   )
@@ -61,7 +62,7 @@ test "a Chinese browser gets each notice in Chinese, and a switch to English out
 }
 
 test "/index.html opens a shared day in Chinese" {
-  tab = open_in("en-US", "/index.html?day=279-40-200-0-10-20-40-30&lang=zh")
+  tab = open_in("en-US", "/index.html?day={long_queue_numbers}&lang=zh")
   expect tab.title() == chinese and notice(tab) == chinese_waiting
   tab.click("直接去第 3 章")
   expect counts(tab) == ["180", "692", "485"] and notice(tab) == ""
@@ -71,7 +72,7 @@ test "/index.html opens a shared day in Chinese" {
 
 test "choosing a language adds no step to the history, whoever chooses" {
   tab = open_in("zh-TW", "/?lang=en&from=chat")
-  tab.visit(shared)
+  tab.visit(long_queue_day)
   for link in ["English", "中文", "English"] {
     wait(1s)
     tab.click(link)

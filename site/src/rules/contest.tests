@@ -1,3 +1,4 @@
+import ./helpers { moderated_story }
 import ./story
 import ./tally { Minute, Tally }
 
@@ -86,7 +87,7 @@ test "a newcomer gets its whole trial, whatever anyone's quality is" (qualities:
 expect Setup { ..story.setup, seed: 9999 }.with_next_crowd().seed == 1
 
 fn all_posted_at(minute: Minute) -> Setup {
-  var setup = Setup { ..story.setup, has_moderator: true }
+  var setup = moderated_story
   for edit answer in setup.answers { answer.posted = minute }
   setup
 }
@@ -105,14 +106,13 @@ test "the moderator changes nothing if nobody has answered by 23:00" {
   expect counts_and_audience(setup) == ([12, 5, 5], 50)
 }
 
-const moderated = Setup { ..story.setup, has_moderator: true }
-
 test "the moderator is one person, however often she comes" {
-  expect counts_and_audience(moderated) == ([110, 558, 628], 650)
-  expect counts_and_audience(Setup { ..moderated, patience: 0 }) == ([1, 1, 621], 650)
-  expect counts_and_audience(Setup { ..moderated, patience: 100 }) == ([650, 650, 650], 650)
-  expect counts_and_audience(Setup { ..moderated, trial_length: 200 }) == ([110, 558, 432], 650)
-  expect counts_and_audience(moderated.with_quality(0, 95)) == ([945, 945, 872], 945)
+  expect counts_and_audience(moderated_story) == ([110, 558, 628], 650)
+  expect counts_and_audience(Setup { ..moderated_story, patience: 0 }) == ([1, 1, 621], 650)
+  expect counts_and_audience(Setup { ..moderated_story, patience: 100 }) == ([650, 650, 650], 650)
+  expect counts_and_audience(Setup { ..moderated_story, trial_length: 200 })
+    == ([110, 558, 432], 650)
+  expect counts_and_audience(moderated_story.with_quality(0, 95)) == ([945, 945, 872], 945)
 }
 
 // A plain model, written from README.md. It shares only the usual crowd and the formula for

@@ -1,11 +1,11 @@
+import ./helpers { moderated_story }
+
 expect write(story.setup) == "279-40-30-0-40-120-300-600"
 expect write(story.setup.with_quality(3, 75)) == "q-279-40-30-0-40-120-300-600-65-55-72-75-40-q"
 expect parse("q-279-40-30-0-40-120-300-600-65-55-72-92-40-q") == story.setup
 
-const moderated = Setup { ..story.setup, has_moderator: true }
-
-expect write(moderated) == "m-279-40-30-0-40-120-300-600-65-55-72-92-40-m"
-expect write(moderated.with_quality(3, 75)) == "m-279-40-30-0-40-120-300-600-65-55-72-75-40-m"
+expect write(moderated_story) == "m-279-40-30-0-40-120-300-600-65-55-72-92-40-m"
+expect write(moderated_story.with_quality(3, 75)) == "m-279-40-30-0-40-120-300-600-65-55-72-75-40-m"
 
 test "any day with the story's answers reads back" (drawn: Setup) {
   var setup = copy drawn

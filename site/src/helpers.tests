@@ -1,4 +1,5 @@
-import test_tabs { BrowserTab, css, open_blank_tab, open_tab }
+// What the page tests of every folder share.
+import test_tabs { BrowserTab, css, open_blank_tab, open_tab, wait }
 
 pub const authors: List<Text> = ["Ah Fei", "Little Bao", "Teacher Chen", "Auntie Ding", "Ermao"]
 
@@ -25,7 +26,22 @@ pub fn counts(tab: BrowserTab) -> List<Text> { tab.texts(css(".count b")) }
 // The same, each with the number that it's out of.
 pub fn shares(tab: BrowserTab) -> List<Text> { tab.texts(css(".count > span")) }
 
+// How many ticks each method's strip has.
+pub fn tick_counts(tab: BrowserTab) -> List<Text> {
+  ["raw", "cautious", "trial"].map(method => {
+    path = tab.attribute(css(".{method} .ticks path:not(.gaps)"), "d") else ""
+    "{path.bytes.count(letter => letter == 'M')}"
+  })
+}
+
 pub fn verdict(tab: BrowserTab) -> Text { tab.texts(css(".verdict h3, .verdict p")).join(" ") }
+
+// Whether the address comes to be this one, and the link that's copied has it too.
+pub fn has_link(tab: BrowserTab, address: Str) -> Bool {
+  wait(1s)
+  tab.click("Copy a link to your version of the day")
+  tab.address() == address and (tab.copied() else "").ends_with(address)
+}
 
 // What the first screen says about the link, or "" if it says nothing.
 pub fn notice(tab: BrowserTab) -> Text { tab.texts(css("#notice p")).join(" ") }
@@ -36,7 +52,12 @@ pub const damaged_notice =
 pub const waiting_notice = "A changed day is waiting in chapter 3. "
   + "Rank the answers first, or skip ahead, which reveals their hidden quality."
 
+pub const skip_button = "Go straight to chapter 3"
 pub const moderator_switch = "A moderator looks in every hour"
+
+// All five answer within 40 minutes, and queue for trials of 200 readers.
+pub const long_queue_numbers = "279-40-200-0-10-20-40-30"
+pub const long_queue_day = "/?day={long_queue_numbers}"
 
 pub const moderated_story_day = "/?day=m-279-40-30-0-40-120-300-600-65-55-72-92-40-m"
 
