@@ -68,6 +68,8 @@ test "a finger that scrolls from any slider changes nothing, and a tap there sti
   expect sliders.map(slider => tab.value(slider))
     == ["0", "65", "55", "72", "92", "40", "0", "40", "120", "300", "600", "40", "30", "309"]
   for slider in sliders {
+    // A slider that's focused from afar comes to mid-screen, which leaves room for both swipes.
+    tab.focus("中文")
     tab.focus(slider)
     (box, shown, held) = (tab.bounding_box(slider), tab.texts(css("main")), tab.value(slider))
     for (share, distance) in [(0.35, -70.0), (0.9, 70.0)] {
