@@ -20,6 +20,14 @@ pub fn open_on_phone(address: Str = "/") -> BrowserTab {
   tab
 }
 
+// Opens a shared day, goes straight to chapter 3, and waits until a press there would count.
+pub fn open_at_replay(address: Str) -> BrowserTab {
+  tab = open_tab(address)
+  tab.click(skip_button)
+  wait(1s)
+  tab
+}
+
 // How many visitors each method is said to have shown the best answer to.
 pub fn counts(tab: BrowserTab) -> List<Text> { tab.texts(css(".count b")) }
 
@@ -60,6 +68,9 @@ pub const long_queue_numbers = "279-40-200-0-10-20-40-30"
 pub const long_queue_day = "/?day={long_queue_numbers}"
 
 pub const moderated_story_day = "/?day=m-279-40-30-0-40-120-300-600-65-55-72-92-40-m"
+
+// Teacher Chen is as good as Auntie Ding, and answers three hours before her.
+pub const moderated_two_best_day = "/?day=m-279-40-30-0-40-120-300-600-65-55-92-92-40-m"
 
 // All five answer at 23:00, just as the moderator looks in for the last time.
 pub const late_day = "/?day=279-40-30-900-900-900-900-900"

@@ -1,8 +1,8 @@
 // What the page does with the address that it's opened at.
 import test_tabs { BrowserTab, css, open_blank_tab, open_tab, wait }
 import ./helpers {
-  counts, damaged_notice, long_queue_numbers, moderated_story_day, moderator_switch, notice,
-  open_on_phone, open_revealed, shares, skip_button, waiting_notice,
+  counts, damaged_notice, has_link, long_queue_numbers, moderated_story_day, moderator_switch,
+  notice, open_at_replay, open_on_phone, open_revealed, shares, skip_button, waiting_notice,
 }
 import ./parts/format
 import ./rules/contest { Setup }
@@ -117,6 +117,16 @@ test "a link with the moderator is damaged if it's cut short, or lacks an m or i
     tab.click("Reveal their hidden quality")
     expect shows_day(tab, story.setup)
   }
+}
+
+test "a link's values between the sliders' steps are kept, even when another slider moves" {
+  tab = open_at_replay("/?day=279-43-33-7-41-123-305-599")
+  expect tab.texts(css(".settings b")) == ["43%", "33"]
+  expect tab.texts(css(".time")) == ["08:07", "08:41", "10:03", "13:05", "17:59"]
+  expect shares(tab) == ["131 of 655", "543 of 655", "631 of 655"]
+  tab.type("When Ermao answers", "0")
+  expect has_link(tab, "/?day=279-43-33-7-41-123-305-0")
+  expect shares(tab) == ["131 of 655", "543 of 655", "655 of 655"]
 }
 
 test "a damaged link says so until the reader changes the day" {

@@ -41,6 +41,22 @@ test "a ranking made with the keys is the one that's marked, and is then final" 
   expect not tab.is_visible("Move Auntie Ding")
 }
 
+test "a ranking in the true order gets full marks" {
+  tab = open_tab("/")
+  for (author, places) in [("Teacher Chen", 2), ("Auntie Ding", 3)] {
+    tab.press_in("Move {author}", "space")
+    for _ in 0..places { tab.press("up") }
+    tab.press("space")
+  }
+
+  tab.click("Reveal their hidden quality")
+  expect tab.texts(css("#guess .name"))
+    == ["Auntie Ding", "Teacher Chen", "Ah Fei", "Little Bao", "Ermao"]
+  expect tab.texts(css(".marks")).join(" ")
+    == "You found the best answer. You got 10 of 10 pairs the right way round. "
+      + "The site, which sorts by upvotes minus downvotes, got 7, and kept Ah Fei on top all day."
+}
+
 test "the ballot's bars are as long as their votes" {
   tab = open_tab("/")
   vote_width = tab.bounding_boxes(css(".pile"))[0].width / 484.0

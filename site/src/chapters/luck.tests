@@ -1,6 +1,7 @@
 import test_tabs { BrowserTab, css, wait }
 import ../helpers {
-  moderated_late_day, moderated_story_day, moderator_switch, open_revealed, verdict,
+  moderated_late_day, moderated_story_day, moderated_two_best_day, moderator_switch, open_at_replay,
+  open_revealed, shares, verdict,
 }
 
 with test_tabs
@@ -94,6 +95,21 @@ test "each crowd counts the moderator once" {
   set_time_limit(120s)
   tab = open_revealed(moderated_story_day)
   expect try_all_crowds(tab) == "107 0 0 510 4 0 624 96 0"
+}
+
+test "each crowd counts the moderator once when there are two best answers" {
+  set_time_limit(120s)
+  expect try_all_crowds(open_at_replay(moderated_two_best_day)) == "517 2 0 796 38 4 809 56 4"
+}
+
+test "after crowd no. 9999, the other crowds and the next one start again from no. 1" {
+  set_time_limit(120s)
+  tab = open_at_replay("/?day=9999-40-30-0-40-120-300-600")
+  expect shares(tab) == ["42 of 660", "591 of 660", "610 of 660"]
+  expect try_all_crowds(tab) == "105 0 0 493 3 0 632 97 0"
+  tab.click("Bring in another crowd")
+  expect tab.is_visible("Crowd no. 1") and shares(tab) == ["252 of 660", "638 of 660", "644 of 660"]
+  expect is_cleared(tab)
 }
 
 test "each method's dots have a scale, whose numbers are in place and apart at any width" {

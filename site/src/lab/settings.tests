@@ -1,7 +1,7 @@
 import test_tabs { css }
 import ../helpers {
-  has_link, late_day, moderated_late_day, moderator_switch, open_revealed, shares, skip_button,
-  verdict,
+  counts, has_link, late_day, moderated_late_day, moderated_two_best_day, moderator_switch,
+  open_at_replay, open_revealed, shares, skip_button, tick_counts, verdict,
 }
 
 with test_tabs
@@ -39,6 +39,27 @@ test "when nobody scrolls, the moderator alone reaches the best answer" {
   tab.click(moderator_switch)
   expect shares(tab) == ["1 of 60", "1 of 60", "1 of 60"] and tab.count(css(".won")) == 3
   expect verdict(tab) == "All three methods tie. 1 visitor reached it with each."
+}
+
+test "the moderator counts once when she reads two best answers, posted hours apart" {
+  tab = open_at_replay(moderated_two_best_day)
+  expect shares(tab) == ["322 of 827", "818 of 827", "805 of 827"]
+  expect verdict(tab)
+    == "Cautious approval showed a best answer most often. "
+      + "818 visitors reached a best answer, 13 more than with Newcomer’s trial."
+  tab.type("Readers who go on to the next answer", "0")
+  expect shares(tab) == ["1 of 827", "1 of 827", "798 of 827"] and tick_counts(tab) == counts(tab)
+}
+
+test "the moderator counts once for a best answer that's posted by 23:00, and not for a later one" {
+  tab = open_at_replay("/?day=m-279-0-30-0-40-120-840-600-65-55-72-92-40-m")
+  expect shares(tab) == ["1 of 119", "1 of 119", "119 of 119"]
+  tab.type("When Auntie Ding answers", "850")
+  expect shares(tab) == ["1 of 110", "1 of 110", "110 of 110"]
+  tab.type("When Auntie Ding answers", "900")
+  expect shares(tab) == ["1 of 60", "1 of 60", "36 of 60"]
+  tab.type("When Auntie Ding answers", "910")
+  expect shares(tab) == ["0 of 50", "0 of 50", "30 of 50"]
 }
 
 test "the switch changes no count if nobody has answered by 23:00" {

@@ -1,6 +1,6 @@
 import test_tabs { BrowserTab, css, wait }
 import ../helpers {
-  moderated_late_day, moderated_story_day, moderator_switch, open_revealed, shares,
+  moderated_late_day, moderated_story_day, moderator_switch, open_at_replay, open_revealed, shares,
 }
 
 with test_tabs
@@ -97,6 +97,19 @@ test "on a later visit the moderator votes only on what's new, and the rest says
   tab.click("中文")
   wait(1s)
   expect reactions(tab, :raw) == ["已投过票", "已投过票", "已投过票", "已投过票", "反对"]
+}
+
+test "the moderator's second visit to an answer doesn't shorten its trial" {
+  tab = open_at_replay("/?day=m-279-40-100-0-40-120-300-600-65-55-72-92-40-m")
+  expect shares(tab) == ["110 of 650", "558 of 650", "590 of 650"]
+  tab.type("Visitor to follow", "360")
+  expect portrait(tab).starts_with("Visitor 361, at 14:00, is the moderator.")
+  expect tab.texts(css(".page-trial .best small")) == ["on trial", "already voted"]
+  tab.type("Visitor to follow", "400")
+  expect portrait(tab).starts_with("Visitor 401 comes at 14:40")
+  expect tab.texts(css(".page-trial .best .reason")) == ["on trial"]
+  tab.click("Later visitor")
+  expect tab.texts(css(".page-trial .best .reason")) == ["83%"]
 }
 
 test "the visitor of 23:01 is the same with the moderator or without her" {
