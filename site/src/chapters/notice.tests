@@ -1,7 +1,8 @@
+// The notice's button, and its place on the screen. links.tests says which link gets which notice.
 import test_tabs { BrowserTab, css, open_tab, wait }
 import ../helpers {
-  long_queue_day, long_queue_numbers, moderator_switch, notice, open_on_phone, open_revealed,
-  shares, skip_button, verdict, waiting_notice,
+  damaged_notice, long_queue_day, long_queue_numbers, moderator_switch, notice, open_on_phone,
+  open_revealed, shares, skip_button, verdict,
 }
 
 with test_tabs
@@ -9,29 +10,6 @@ with test_tabs
 fn is_in_view(tab: BrowserTab, target: Str) -> Bool {
   box = tab.bounding_box(target)
   box.y >= 0.0 and box.y + box.height <= 800.0
-}
-
-test "the story's own day has no notice, even from a link" {
-  tab = open_tab(
-    each(
-      "/",
-      "/?day=279-40-30-0-40-120-300-600",
-      "/?day=0279-40-30-0-40-120-300-600",
-      "/?day=q-279-40-30-0-40-120-300-600-65-55-72-92-40-q",
-    )
-  )
-  expect tab.count(css("#notice")) == 0
-  tab.click("Reveal their hidden quality")
-  expect tab.count(css("#notice")) == 0
-  expect shares(tab) == ["112 of 660", "521 of 660", "638 of 660"]
-}
-
-test "a shared day adds its notice to the first screen, and nothing else" {
-  tab = open_tab("/")
-  ballot = tab.texts(css("section"))
-  tab.visit(long_queue_day)
-  expect tab.texts(css("#notice")) == ["{waiting_notice} {skip_button}"]
-  expect tab.texts(css("section")) == ballot and tab.count(css(".quality")) == 0
 }
 
 test "the notice's button goes straight to the shared day" {
@@ -45,7 +23,7 @@ test "the notice's button goes straight to the shared day" {
   expect notice(tab) == "" and tab.count(css("#watch, #replay, #luck, .lessons")) == 4
 }
 
-test "a reader who skips gets no marks, and no word of her order, even if she had begun one" {
+test "a reader who skips to chapter 3 gets no marks, and no word of her order, even if she had begun one" {
   tab = open_tab(long_queue_day)
   if each(false, true) {
     tab.press_in("Move Auntie Ding", "space")
@@ -67,48 +45,6 @@ test "a reader who ignores the notice is marked as usual, and still gets the sha
   expect tab.has_text(css(".marks"), "You put the best answer 4th. You got 5 of 10 pairs")
   expect tab.has_text(css("#guess header"), "in the order that you chose.")
   expect tab.name_of(css("#guess ol")) == "Your ranking"
-}
-
-test "a link that has lost only its last digit opens the day that it spells" {
-  tab = open_tab("/?day=279-40-30-0-40-120-300-60")
-  expect notice(tab) == waiting_notice
-  tab.click(skip_button)
-  expect shares(tab) == ["112 of 660", "251 of 660", "660 of 660"]
-}
-
-test "a change to any one number of the story's link is a day that's waiting" {
-  var numbers: List<Int> = [279, 40, 30, 0, 40, 120, 300, 600]
-  numbers[each(0..8)] += 1
-  expect notice(open_tab("/?day={numbers.map(number => "{number}").join("-")}")) == waiting_notice
-}
-
-test "a day that differs only in a quality is waiting too, and shows no quality until she asks" {
-  tab = open_tab("/")
-  ballot = tab.texts(css("section"))
-  tab.visit("/?day=q-279-40-30-0-40-120-300-600-65-55-72-92-100-q")
-  expect notice(tab) == waiting_notice
-  expect tab.texts(css("section")) == ballot and not tab.has_text(css("body"), "%")
-  tab.click(skip_button)
-  expect shares(tab) == ["9 of 360", "9 of 360", "339 of 360"]
-  expect tab.texts(css(".arrival.best b")) == ["Ermao"]
-
-  // The first two chapters still tell the story.
-  expect tab.texts(css(".quality b")) == ["65%", "55%", "72%", "92%", "40%"]
-  expect tab.texts(css("#guess .best .name, #guess .best .quality small"))
-    == ["Auntie Ding", "The best"]
-  tab.type("Time of day", "959")
-  expect tab.texts(css(".seat.best .readers")) == ["112 readers"]
-}
-
-test "the reader's own day has no notice until she reloads" {
-  tab = open_revealed()
-  tab.type("When Auntie Ding answers", "0")
-  wait(1s)
-  expect notice(tab) == ""
-  tab.reload()
-  expect notice(tab) == waiting_notice and tab.is_visible("Move Auntie Ding")
-  tab.click(skip_button)
-  expect shares(tab) == ["955 of 960", "953 of 960", "888 of 960"]
 }
 
 test "each notice is on the first screen and within its box, in either language" {
@@ -182,12 +118,14 @@ test "after a reload from far down a phone's page, the notice is in view" {
   expect is_in_view(tab, css("#notice")) and is_in_view(tab, css("h1"))
 }
 
-test "opening a link and reloading it take one step of the history" {
-  tab = open_tab("/?from=chat")
-  tab.visit(
-    each(long_queue_day, "{long_queue_day}#", "{long_queue_day}#guess", "/?day", "/?day=2 7。%")
-  )
-  tab.reload()
-  tab.back()
-  expect tab.address() == "/?from=chat"
+test "a slider stays under the finger when its drag ends a damaged link's notice" {
+  tab = open_on_phone("/?day=279")
+  tab.focus("When Auntie Ding answers")
+  track = css(".arrival.best .track")
+  before = tab.bounding_box(track)
+  tab.finger_down(track, before.width * 300.0 / 960.0, 14.0)
+  expect notice(tab) == damaged_notice
+  tab.finger_move(track, before.width * 0.5, 14.0)
+  tab.finger_move(track, before.width * 0.75, 14.0)
+  expect notice(tab) == "" and (tab.bounding_box(track).y - before.y).abs() < 1.0
 }
