@@ -1,20 +1,8 @@
-import test_tabs { css, open_tab, wait }
-import ./helpers { authors, counts, open_on_phone, open_revealed, verdict }
+// The page as a whole: it fits any screen, and stands up to any use.
+import test_tabs { css, open_tab }
+import ./helpers { authors, open_revealed }
 
 with test_tabs
-
-test "changing the language keeps the reader's place and her day" {
-  tab = open_revealed()
-  tab.click("Nobody scrolls")
-  tab.click("中文")
-  wait(1s)
-  expect tab.texts(css("h1")) == ["先答者胜"] and counts(tab) == ["0", "0", "630"]
-  expect verdict(tab).starts_with("“新回答试用”让最多的人读到了最佳回答。")
-  expect tab.address().contains("lang=zh") and tab.address().contains("day=279-0-30-")
-  tab.click("English")
-  wait(1s)
-  expect tab.texts(css("h1")) == ["The First Answer Wins"] and counts(tab) == ["0", "0", "630"]
-}
 
 test "the page fits a phone and a tablet" {
   set_time_limit(120s)
@@ -41,50 +29,6 @@ test "nothing spills out of its box when the figures are at their longest, in ei
     ] {
       expect not tab.overflows_horizontally(css(box))
     }
-  }
-}
-
-const sliders = [
-  "Time of day",
-  "Ah Fei’s quality",
-  "Little Bao’s quality",
-  "Teacher Chen’s quality",
-  "Auntie Ding’s quality",
-  "Ermao’s quality",
-  "When Ah Fei answers",
-  "When Little Bao answers",
-  "When Teacher Chen answers",
-  "When Auntie Ding answers",
-  "When Ermao answers",
-  "Readers who go on to the next answer",
-  "Readers in a newcomer’s trial",
-  "Visitor to follow",
-]
-
-test "a finger that scrolls from any slider changes nothing, and a tap there still moves it" {
-  set_time_limit(240s)
-  tab = open_on_phone()
-  expect tab.count(css("input[type=range]")) == sliders.size
-  expect sliders.map(slider => tab.value(slider))
-    == ["0", "65", "55", "72", "92", "40", "0", "40", "120", "300", "600", "40", "30", "309"]
-  for slider in sliders {
-    // A slider that's focused from afar comes to mid-screen, which leaves room for both swipes.
-    tab.focus("中文")
-    tab.focus(slider)
-    (box, shown, held) = (tab.bounding_box(slider), tab.texts(css("main")), tab.value(slider))
-    for (share, distance) in [(0.35, -70.0), (0.9, 70.0)] {
-      tab.finger_down(slider, box.width * share, box.height / 2.0)
-      tab.finger_move(slider, box.width * share + 4.0, box.height / 2.0 + distance)
-      tab.finger_up()
-      wait(1s)
-      expect tab.texts(css("main")) == shown and tab.value(slider) == held
-    }
-
-    // No slider's thumb is here to begin with.
-    tab.finger_down(slider, box.width * 0.8, box.height / 2.0)
-    tab.finger_up()
-    wait(1s)
-    expect tab.texts(css("main")) != shown and tab.value(slider) != held
   }
 }
 

@@ -73,7 +73,7 @@ test "if all five are equally good, or equally bad, every method reaches everyon
   expect tab.texts(css(".arrival.best b")) == authors
 }
 
-test "the best answers are named in Chinese too" {
+test "the best answers are named in Chinese" {
   tab = open_tab("/?day=q-279-40-30-0-40-120-300-600-65-55-72-92-100-q&lang=zh")
   tab.click("直接去第 3 章")
   expect counts(tab) == ["9", "9", "339"]

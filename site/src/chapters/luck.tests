@@ -47,7 +47,7 @@ test "if no method shows anyone the best answer, none wins or ties with any crow
   expect try_all_crowds(tab) == "0 0 0 0 0 0 0 0 0"
 }
 
-test "changing the day stops a run and clears its results" {
+test "changing the day stops chapter 4's crowds and clears their results" {
   tab = open_revealed()
   tab.click(start_button)
   wait(100ms)
@@ -58,7 +58,7 @@ test "changing the day stops a run and clears its results" {
   expect tab.is_enabled(start_button)
 }
 
-test "a run that's started again after a change has none of the old day's crowds" {
+test "crowds that are started again after a change of day have none of the old day's results" {
   set_time_limit(120s)
   tab = open_revealed()
   tab.click(start_button)

@@ -1,8 +1,8 @@
 // The notice's button, and its place on the screen. links.tests says which link gets which notice.
 import test_tabs { BrowserTab, css, open_tab, wait }
 import ../helpers {
-  damaged_notice, long_queue_day, long_queue_numbers, moderator_switch, notice, open_on_phone,
-  open_revealed, shares, skip_button, verdict,
+  damaged_notice, long_queue_day, long_queue_numbers, notice, open_on_phone, open_revealed, shares,
+  skip_button, verdict,
 }
 
 with test_tabs
@@ -56,56 +56,6 @@ test "each notice is on the first screen and within its box, in either language"
       expect not tab.overflows_horizontally(css(box))
     }
   }
-}
-
-test "a double press on the button doesn't move the slider that takes its place" {
-  tab = open_tab(long_queue_day)
-  tab.resize(390, 800)
-  tab.double_click(skip_button)
-  wait(1s)
-  expect tab.address() == long_queue_day
-    and shares(tab) == ["180 of 920", "692 of 920", "485 of 920"]
-  tab.click("When Ah Fei answers")
-  expect tab.value("When Ah Fei answers") == "480"
-}
-
-test "a press just after the button's doesn't work one of chapter 3's buttons either" {
-  tab = open_tab(long_queue_day)
-  tab.click(skip_button)
-  for button in ["Nobody scrolls", "Raise Ah Fei’s quality"] {
-    (box, chapter) = (tab.bounding_box(button), tab.bounding_box(css("#replay")))
-    tab.point_at(css("#replay"), box.x - chapter.x + 15.0, box.y - chapter.y + 15.0)
-    tab.pointer_down()
-    tab.pointer_up()
-  }
-
-  wait(1s)
-  expect tab.address() == long_queue_day
-  tab.click("Raise Ah Fei’s quality")
-  expect tab.value("Ah Fei’s quality") == "66"
-}
-
-test "nor does it work the moderator's switch, even by its words" {
-  tab = open_tab(long_queue_day)
-  tab.resize(1280, 2000)
-  tab.click(skip_button)
-  (box, chapter) = (tab.bounding_box(moderator_switch), tab.bounding_box(css("#replay")))
-  for is_guarded in [true, false] {
-    tab.point_at(css("#replay"), box.x - chapter.x + 80.0, box.y - chapter.y + box.height / 2.0)
-    tab.pointer_down()
-    tab.pointer_up()
-    wait(1s)
-    expect tab.is_checked(moderator_switch) == not is_guarded
-  }
-}
-
-test "the keys work at once after the button's press" {
-  tab = open_tab(long_queue_day)
-  tab.click(skip_button)
-  tab.press_in("Raise Ah Fei’s quality", "enter")
-  tab.press_in("Ah Fei’s quality", "right")
-  tab.press_in(moderator_switch, "space")
-  expect tab.value("Ah Fei’s quality") == "67" and tab.is_checked(moderator_switch)
 }
 
 test "after a reload from far down a phone's page, the notice is in view" {

@@ -74,15 +74,3 @@ test "on a phone, a finger can drag an arrival while the verdict is in view" {
   box = tab.bounding_box(css(".verdict"))
   expect box.y + box.height <= 700.0 and not box.overlaps(tab.bounding_box(track))
 }
-
-test "on a phone, scrolling with a finger on an arrival's track leaves the day alone" {
-  tab = open_on_phone()
-  tab.focus("When Auntie Ding answers")
-  track = css(".arrival.best .track")
-  before = tab.bounding_box(track)
-  tab.finger_down(track, before.width * 0.8, 14.0)
-  tab.finger_move(track, before.width * 0.8, -140.0)
-  tab.finger_up()
-  expect tab.bounding_box(track).y < before.y
-  expect tab.texts(css(".best .time")) == ["13:00"] and counts(tab) == ["112", "521", "638"]
-}

@@ -6,7 +6,7 @@ import ../helpers {
 
 with test_tabs
 
-test "the switch changes the late day's counts and its link, until it's turned off again" {
+test "the moderator's switch changes the late day's counts and its link, until it's turned off again" {
   tab = open_revealed(late_day)
   expect not tab.is_checked(moderator_switch) and shares(tab) == ["20 of 60", "5 of 60", "7 of 60"]
   tab.click(moderator_switch)
@@ -62,7 +62,7 @@ test "the moderator counts once for a best answer that's posted by 23:00, and no
   expect shares(tab) == ["0 of 50", "0 of 50", "30 of 50"]
 }
 
-test "the switch changes no count if nobody has answered by 23:00" {
+test "the moderator's switch changes no count if nobody has answered by 23:00" {
   tab = open_revealed("/?day=m-279-40-30-910-910-910-910-910-65-55-72-92-40-m")
   for is_on in [true, false] {
     expect tab.is_checked(moderator_switch) == is_on

@@ -27,7 +27,7 @@ test "the thirtieth reader is the last of a trial" {
   expect tab.is_visible("on trial")
 }
 
-test "the choice stops at each end of the day, and an empty page says so" {
+test "the choice of visitor stops at each end of the day, and an empty page says so" {
   tab = open_revealed()
   tab.type("Visitor to follow", "959")
   expect tab.is_disabled("Later visitor")
@@ -82,7 +82,7 @@ fn reactions(tab: BrowserTab, method: Method) -> List<Text> {
   [0, 1, 2, 3, 4].flat_map(id => tab.texts(css(".page-{method.name} .author-{id} .reaction")))
 }
 
-test "on a later visit the moderator votes only on what's new, and the rest says that she has" {
+test "on a later visit the moderator votes only on what's new, and the rest is already voted on" {
   tab = open_revealed(moderated_story_day)
   before = "already voted"
   for method in Method.all {

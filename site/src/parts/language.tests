@@ -1,6 +1,7 @@
 import test_tabs { BrowserTab, css, open_blank_tab, wait }
 import ../helpers {
-  counts, damaged_notice, long_queue_day, long_queue_numbers, notice, waiting_notice,
+  counts, damaged_notice, long_queue_day, long_queue_numbers, notice, open_revealed, verdict,
+  waiting_notice,
 }
 
 with test_tabs
@@ -27,7 +28,7 @@ test "a Chinese browser of any region gets Chinese, unless the address names Eng
   for unknown in ["", "z", "zh。", "fr"] { expect opening_language("/", unknown, tag) == "zh" }
 }
 
-test "nothing is chosen for another browser, unless the address names a language" {
+test "no language is chosen for a browser that isn't Chinese, unless the address names one" {
   tag = each("en-US", "ja", "zha", "de-ZH", "")
   expect opening_language("/", none, tag) is none and opening_language("/", "fr", tag) is none
   expect opening_language("/", "zh", tag) == "zh" and opening_language("/", "en", tag) == "en"
@@ -92,4 +93,17 @@ test "a reload keeps the address's language, whatever another tab has chosen sin
   tab.reload()
   wait(1s)
   expect tab.title() == title and tab.address() == "/?lang={lang}"
+}
+
+test "changing the language keeps the reader's place and her day" {
+  tab = open_revealed()
+  tab.click("Nobody scrolls")
+  tab.click("中文")
+  wait(1s)
+  expect tab.texts(css("h1")) == ["先答者胜"] and counts(tab) == ["0", "0", "630"]
+  expect verdict(tab).starts_with("“新回答试用”让最多的人读到了最佳回答。")
+  expect tab.address().contains("lang=zh") and tab.address().contains("day=279-0-30-")
+  tab.click("English")
+  wait(1s)
+  expect tab.texts(css("h1")) == ["The First Answer Wins"] and counts(tab) == ["0", "0", "630"]
 }

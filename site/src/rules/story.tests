@@ -15,7 +15,7 @@ test "the trial wins the story's day" {
   expect contest.winners() == [:trial]
 }
 
-test "the narration's other remarks are true" {
+test "what chapter 2's narration says of Little Bao, Teacher Chen and Auntie Ding is true" {
   day = visits()
   expect day[40].position(1) == 1
   expect day[600..].all(visit => visit.position(3) == 2)
