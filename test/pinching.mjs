@@ -11,6 +11,20 @@ const pinch = (first, second) => [
   [300, "touchEnd"],
 ];
 
+// The ways to pinch with one finger on a slider. Each is how the fingers spread, and whether the one
+// on the slider lands first. All eight on every slider would take minutes, so the sliders take them
+// in turn.
+const ways = [
+  [[50, 50], true],
+  [[60, 0], false],
+  [[60, -20], true],
+  [[0, -60], false],
+  [[50, 50], false],
+  [[60, 0], true],
+  [[60, -20], false],
+  [[0, -60], true],
+];
+
 await withBrowser(async (openTab) => {
   const phone = await openLateLink(openTab);
   await phone.goToChapter3();
@@ -38,16 +52,17 @@ await withBrowser(async (openTab) => {
   const labels = await phone.run(
     "[...document.querySelectorAll('[type=range]')].map((input) => input.ariaLabel)",
   );
-  const spreads = [[50, 50], [60, 0], [60, -20], [0, -60]];
   for (const [at, label] of labels.entries()) {
     await phone.scrollTo(slider(label));
     const [x, y] = await phone.pointOn(slider(label), 0.35);
-    const [dx, dy] = spreads[at % spreads.length];
+    const [[dx, dy], landsFirst] = ways[at % ways.length];
 
     // Chromium zooms only once the fingers are about 125 pixels apart.
     const beside = [x + dx, y + 28 * Math.sign(dy || 1), 2 * dx, 2 * dy];
+
+    // On every third slider the finger holds still, which mustn't pass for a tap.
     const on = at % 3 === 0 ? [x, y, 0, 0] : [x, y, -dx, -dy];
-    await expectOnlyZoom(at % 2 === Math.floor(at / 4) % 2 ? pinch(on, beside) : pinch(beside, on));
+    await expectOnlyZoom(landsFirst ? pinch(on, beside) : pinch(beside, on));
   }
 
   const ding = slider("When Auntie Ding answers");

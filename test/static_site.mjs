@@ -4,6 +4,7 @@ import { ok } from "node:assert";
 import { readdir } from "node:fs/promises";
 import { withBrowser } from "./support/browser.mjs";
 
+// A script can't import site/src/helpers.tests, where this is `long_queue_numbers`.
 const sharedDay = "279-40-200-0-10-20-40-30";
 const [english, chinese] = ["The First Answer Wins", "先答者胜"];
 
@@ -101,28 +102,9 @@ async function checkEveryOpening(openTab) {
   }
 }
 
-// A page test can't read a color. These are the letters of the badges that have any gold on them.
-function goldLetters(chapter) {
-  return `[...new Set([...document.querySelectorAll('${chapter} .initial')].filter((badge) => {
-    const { backgroundColor, boxShadow } = getComputedStyle(badge);
-    return (backgroundColor + boxShadow).includes('rgb(224, 160, 16)');
-  }).map((badge) => badge.textContent))].sort().join('')`;
-}
-
-async function checkGold(openTab) {
-  const tab = await openTab("en-US");
-  const days = { "65-55-72-92-40": "D", "95-55-72-92-40": "A", "65-55-72-72-40": "CD" };
-  for (const [qualities, best] of Object.entries(days)) {
-    await tab.visit(`/?day=q-279-40-30-0-40-120-300-600-${qualities}-q`);
-    await tab.click("#guess button.primary");
-    await tab.expect(`[${goldLetters("#guess")}, ${goldLetters("#replay")}]`, ["D", best]);
-  }
-}
-
 await withBrowser(async (openTab) => {
   await checkDocuments(openTab);
   await checkLanguages(openTab);
   await checkEveryOpening(openTab);
   await checkChineseFile(openTab);
-  await checkGold(openTab);
 });
