@@ -5,8 +5,8 @@ import ./helpers {
   moderator_switch, notice, open_at_replay, open_revealed, shares, skip_button, waiting_notice,
 }
 import ./parts/format
-import ./rules/contest { Setup }
 import ./rules/link
+import ./rules/setups { Setup }
 import ./rules/story
 
 with test_tabs

@@ -1,6 +1,6 @@
 // Days to try, which between them have different winners.
 import messages
-import ../rules/contest { Setup }
+import ../rules/setups { Setup }
 import ../rules/story
 import ../rules/tally { Minute, answer_count }
 import ./state

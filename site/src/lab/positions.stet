@@ -1,8 +1,8 @@
 // One method's day: where each answer stood on the page, and which visitors reached a best one.
 import messages
 import ../parts/cast { Badge }
-import ../rules/contest { Setup }
 import ../rules/day { Visit }
+import ../rules/setups { Setup }
 import ../rules/tally { AnswerId, answer_count, day_length }
 
 table Say                | text: Literal? {

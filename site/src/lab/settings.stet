@@ -2,7 +2,7 @@
 import icons { Icon }
 import messages
 import ../parts/slider { Slider }
-import ../rules/contest { Setup }
+import ../rules/setups { Setup }
 import ./state
 
 table Say             | text: Literal? {

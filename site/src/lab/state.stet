@@ -1,8 +1,9 @@
 // The day that the reader is experimenting with. The address follows it, so a reload keeps it.
 import router
-import ../rules/contest { Contest, Setup }
+import ../rules/contest { Contest }
 import ../rules/crowd { Quality }
 import ../rules/link { OpenDay }
+import ../rules/setups { Setup }
 import ../rules/tally { AnswerId, Minute }
 
 var day = day_in_address()

@@ -3,7 +3,8 @@ import icons { Icon }
 import locale
 import messages
 import ../parts/methods
-import ../rules/contest { Contest, Setup }
+import ../rules/contest { Contest }
+import ../rules/setups { Setup }
 
 table Say                                | text: Literal? {
   verdict                                | `The verdict`

@@ -1,6 +1,7 @@
+import ./crowd { Quality }
 import ./helpers { moderated_story }
 import ./story
-import ./tally { Minute, Tally }
+import ./tally { Minute, Tally, answer_count }
 
 test "everyone who comes after the best answer sees it, if nobody gives up" {
   contest = Contest(Setup { ..story.setup, patience: 100 })
@@ -83,8 +84,6 @@ test "a newcomer gets its whole trial, whatever anyone's quality is" (qualities:
   for id, quality in qualities { setup.answers[id].quality = quality }
   expect Contest(setup).run(:trial).visits[600..630].all(visit => visit.position(4) == 0)
 }
-
-expect Setup { ..story.setup, seed: 9999 }.with_next_crowd().seed == 1
 
 fn all_posted_at(minute: Minute) -> Setup {
   var setup = moderated_story

@@ -1,8 +1,9 @@
 // What a contest's votes and counts mean in people, over a whole day. This file has only proofs:
 // the rules come first, and then the steps toward them.
-import ./contest { Contest, Setup, first_saw_a_best, saw_a_best }
+import ./contest { Contest, first_saw_a_best, saw_a_best }
 import ./day
 import ./ranking { Method }
+import ./setups { Setup }
 import ./tally { AnswerId, Minute, day_length }
 
 // The moderator is one person all day, and everyone else comes just once.

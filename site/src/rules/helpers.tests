@@ -1,5 +1,5 @@
 // What the tests of the rules share.
-import ./contest { Setup }
+import ./setups { Setup }
 import ./story
 
 pub const moderated_story = Setup { ..story.setup, has_moderator: true }

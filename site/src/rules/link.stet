@@ -1,9 +1,9 @@
 // A setup as it's written in a link: its crowd, its patience, its trial and then its arrivals.
 // The long form adds the qualities, and a letter at each end to show that it's all there. That's an
 // `m` for a day with the moderator, and otherwise a `q`.
-import ./contest { Seed, Setup }
 import ./crowd { Patience, Quality }
 import ./ranking { TrialLength }
+import ./setups { Seed, Setup }
 import ./story { has_story_qualities }
 import ./tally { Minute, answer_count }
 

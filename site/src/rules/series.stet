@@ -1,6 +1,7 @@
 // The same answers put before one crowd after another, to tell a method's worth from its luck.
-import ./contest { Contest, Setup }
+import ./contest { Contest }
 import ./ranking { Method }
+import ./setups { Setup }
 
 type Round { shown: List<Int>, winners: List<Method> }
   claim @shown.size == Method.all.size and every count in @shown { count >= 0 }

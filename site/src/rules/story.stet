@@ -1,8 +1,8 @@
 // The day that the page tells of.
-import ./contest { Setup }
 import ./crowd
 import ./day { Answer, Visit }
 import ./ranking { Ranking }
+import ./setups { Setup }
 import ./tally { AnswerId, Tally, day_length }
 
 pub const setup = Setup {
