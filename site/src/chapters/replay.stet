@@ -15,6 +15,7 @@ import ../parts/cast
 import ../parts/chapter { Heading }
 import ../parts/methods
 import ../rules/contest { Run }
+import ../rules/judging
 import ../rules/tally { AnswerId, answer_ids }
 
 table Say                  | text: Literal? {
@@ -59,7 +60,7 @@ fn lead(best: [AnswerId]) -> Text {
 }
 
 view MethodLane(run: Run) {
-  live has_won = state.outcome.winners().has(run.method)
+  live has_won = judging.winners(state.outcome).has(run.method)
   live audience = state.setup.audience()
 
   <div class="lane method {run.method.name}" class.won={@has_won}>

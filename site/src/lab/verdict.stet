@@ -4,6 +4,7 @@ import locale
 import messages
 import ../parts/methods
 import ../rules/contest { Contest }
+import ../rules/judging
 import ../rules/setups { Setup }
 
 table Say                                | text: Literal? {
@@ -31,7 +32,7 @@ pub view Verdict(outcome: Contest) {
 }
 
 fn headline(outcome: Contest) -> Text {
-  names = outcome.winners().map(methods.name)
+  names = judging.winners(outcome).map(methods.name)
   is_shared = outcome.setup.is_best_shared()
   say(match names.size {
     0 => :nobody(is_shared)
@@ -42,10 +43,10 @@ fn headline(outcome: Contest) -> Text {
 }
 
 fn detail(outcome: Contest) -> Text {
-  winner = outcome.winners().first() else return advice(outcome.setup)
+  winner = judging.winners(outcome).first() else return advice(outcome.setup)
   is_shared = outcome.setup.is_best_shared()
   most = outcome.run(winner).shown
-  second = outcome.runner_up() else return say(:no_margin(most, is_shared))
+  second = judging.runner_up(outcome) else return say(:no_margin(most, is_shared))
   say(:margin(most, most - outcome.run(second).shown, methods.name(second), is_shared))
 }
 

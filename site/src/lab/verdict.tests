@@ -31,10 +31,10 @@ test "advice can always be taken, and taking it twice at most gets a best answer
   if each(false, true) { setup.answers[4] = setup.answers[3] }
   for _ in 0..2 {
     outcome = Contest(setup)
-    if not outcome.winners().is_empty() { return }
+    if not judging.winners(outcome).is_empty() { return }
     follow(detail(outcome), edit setup)
     expect setup != outcome.setup
   }
 
-  expect not Contest(setup).winners().is_empty()
+  expect not judging.winners(Contest(setup)).is_empty()
 }

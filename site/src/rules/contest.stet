@@ -1,5 +1,4 @@
-// The same day under every method, and the verdict on them.
-import ./counting
+// The same day under every method, and how many people each showed a best answer to.
 import ./crowd { Visitor }
 import ./day { Visit }
 import ./ranking { Method, Ranking }
@@ -63,46 +62,6 @@ pub fn Contest.run(self, method: Method) -> read Run {
   claim result.method == method and @runs.has(result)
 
   @runs[Int(method)]
-}
-
-// Returns every method that showed a best answer most often, so there are several in a tie, and
-// none if nobody was shown one.
-pub fn Contest.winners(self) -> List<Method> {
-  claim every run in @runs {
-    result.has(run.method) == (run.shown > 0 and every other in @runs { run.shown >= other.shown })
-  }
-
-  // Nobody is crowned for an answer that went unread, and a verdict is never withheld otherwise.
-  claim result.is_empty() == every run in @runs {
-    every visit in run.visits { not saw_a_best(visit, @setup) }
-  }
-
-  // No method is named twice, which would make its win look like a tie.
-  claim every i in 1..result.size { Int(result[i - 1]) < Int(result[i]) }
-
-  prove every run in @runs {
-    (run.shown == 0) == every visit in run.visits { not saw_a_best(visit, @setup) }
-  } by {
-    counting.zero_means_unread(self, run.method)
-  }
-
-  Method.all.filter(method => {
-    shown = @run(method).shown
-    shown > 0 and @runs.all(other => other.shown <= shown)
-  })
-}
-
-// Returns the method that came closest to the winners, or none if all of them did equally well.
-pub fn Contest.runner_up(self) -> Method? {
-  claim (result is none) == every run in @runs { run.shown == @runs[0].shown }
-  claim if result is some(second) {
-    not @winners().has(second) and every run in @runs {
-      @winners().has(run.method) or run.shown <= @run(second).shown
-    }
-  }
-
-  beaten = Method.all.filter(method => @runs.any(other => other.shown > @run(method).shown))
-  beaten.max_by(method => @run(method).shown)
 }
 
 // Changing a quality changes no visitor, all day long and however differently the votes fall.

@@ -1,32 +1,8 @@
 import ./crowd { Quality }
 import ./helpers { moderated_story }
+import ./judging
 import ./story
 import ./tally { Minute, Tally, answer_count }
-
-test "everyone who comes after the best answer sees it, if nobody gives up" {
-  contest = Contest(Setup { ..story.setup, patience: 100 })
-  expect contest.runs.map(run => run.shown) == [660, 660, 660]
-  expect contest.winners() == [:raw, :cautious, :trial]
-}
-
-test "if nobody reads past the top, only a trial shows a late answer" {
-  contest = Contest(Setup { ..story.setup, patience: 0 })
-  expect contest.run(:raw).shown == 0 and contest.run(:cautious).shown == 0
-  expect contest.winners() == [:trial]
-}
-
-test "a trial of no readers ties with cautious approval" {
-  expect Contest(Setup { ..story.setup, trial_length: 0 }).winners() == [:cautious, :trial]
-}
-
-test "no method wins if none showed the best answer, but one reader is enough" {
-  var setup = Setup { ..story.setup, patience: 0 }
-  setup.answers[3].posted = 960
-  expect Contest(setup).winners().is_empty()
-  setup.answers[3].posted = 959
-  expect Contest(setup).runs.map(run => run.shown) == [0, 0, 1]
-  expect Contest(setup).winners() == [:trial]
-}
 
 test "a count is a lone best answer's own readers, or lies between several's most and sum" (
   setup: Setup,
@@ -55,7 +31,7 @@ test "the audience starts with the earliest best answer, whoever wrote it" {
   setup.answers[2].posted = 960
   expect setup.best_answers() == [2, 3] and counts_and_audience(setup) == ([256, 646, 638], 660)
   setup.answers[3].posted = 960
-  expect counts_and_audience(setup) == ([0, 0, 0], 0) and Contest(setup).winners().is_empty()
+  expect counts_and_audience(setup) == ([0, 0, 0], 0) and judging.winners(Contest(setup)).is_empty()
 }
 
 test "a visitor who reaches an answer under two methods treats it alike" {

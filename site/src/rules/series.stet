@@ -1,5 +1,6 @@
 // The same answers put before one crowd after another, to tell a method's worth from its luck.
 import ./contest { Contest }
+import ./judging
 import ./ranking { Method }
 import ./setups { Setup }
 
@@ -29,7 +30,10 @@ pub fn Series.add_crowd(edit self) {
 
   @latest = @latest.with_next_crowd()
   outcome = Contest(@latest)
-  @rounds.push(Round { shown: outcome.runs.map(run => run.shown), winners: outcome.winners() })
+  @rounds.push(Round {
+    shown: outcome.runs.map(run => run.shown),
+    winners: judging.winners(outcome),
+  })
 }
 
 // How many of each crowd's visitors the method showed a best answer to.

@@ -1,4 +1,5 @@
 import ./contest { Contest }
+import ./judging
 
 // The page's prose tells this story, so it has to be rewritten if these numbers change.
 test "by raw score the first answer leads all day, and the best one ends third" {
@@ -12,7 +13,7 @@ test "by raw score the first answer leads all day, and the best one ends third" 
 test "the trial wins the story's day" {
   contest = Contest(setup)
   expect contest.runs.map(run => run.shown) == [112, 521, 638]
-  expect contest.winners() == [:trial]
+  expect judging.winners(contest) == [:trial]
 }
 
 test "what chapter 2's narration says of Little Bao, Teacher Chen and Auntie Ding is true" {
