@@ -13,6 +13,13 @@ import ./parts/language { LanguageLink }
 import ./parts/presses
 import ./parts/steamers { Steamers }
 
+// Nothing calls these, but `must be proved` covers only the files that the page imports.
+import ./rules/claims/hidden_quality
+import ./rules/claims/moderator
+import ./rules/claims/one_vote
+import ./rules/claims/same_visitors
+import ./rules/claims/true_verdict
+
 table Say | text: Literal? {
   title   | `The First Answer Wins`
   lead    | `Chinese forums call it “grabbing the sofa”: reply first, and you get the best seat on the page. Here is how a middling answer keeps that seat all day, and what it takes to get a better one seen.`

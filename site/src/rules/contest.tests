@@ -2,7 +2,7 @@ import ./crowd { Quality }
 import ./helpers { moderated_story }
 import ./judging
 import ./story
-import ./tally { Minute, Tally, answer_count }
+import ./tally { AnswerId, Minute, Tally, answer_count, day_length }
 
 test "a count is a lone best answer's own readers, or lies between several's most and sum" (
   setup: Setup,

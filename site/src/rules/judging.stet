@@ -1,6 +1,6 @@
 // The verdict on a contest.
+import ./claims/true_verdict
 import ./contest { Contest, saw_a_best }
-import ./counting
 import ./ranking { Method }
 
 // Returns every method that showed a best answer most often, so there are several in a tie, and
@@ -22,7 +22,7 @@ pub fn winners(contest: Contest) -> List<Method> {
   prove every run in contest.runs {
     (run.shown == 0) == every visit in run.visits { not saw_a_best(visit, contest.setup) }
   } by {
-    counting.zero_means_unread(contest, run.method)
+    true_verdict.zero_means_unread(contest, run.method)
   }
 
   Method.all.filter(method => {

@@ -1,64 +1,16 @@
-// What a contest's votes and counts mean in people, over a whole day. This file has only proofs:
-// the rules come first, and then the steps toward them.
-import ./contest { Contest, first_saw_a_best, saw_a_best }
-import ./day
-import ./ranking { Method }
-import ./setups { Setup }
-import ./tally { AnswerId, Minute, day_length }
-
-// The moderator is one person all day, and everyone else comes just once.
-spec fn is_same_person(setup: Setup, one: Int, other: Int) -> Bool {
-  one == other or (setup.is_moderator_at(one) and setup.is_moderator_at(other))
+// The verdict reports which method actually showed the best answer most often.
+//
+// This file proves what a method's count means, and the steps toward that come last.
+// `judging.winners` and `judging.runner_up` claim how the verdict follows from the counts.
+import ../contest { Contest, first_saw_a_best, saw_a_best }
+import ../day
+import ../ranking { Method }
+import ../setups { Setup }
+import ../tally { AnswerId, day_length }
+import ./counting {
+  is_read_once_posted, one_more_person, one_more_reader, only_moderator_returns, people,
 }
-
-// How many different people come in the minutes before `until` that pass the test.
-spec fn people(setup: Setup, until: Int, test: fn(Int) -> Bool) -> Int {
-  range_list(0, until).count(minute => {
-    test(minute)
-      and not any earlier in 0..minute { test(earlier) and is_same_person(setup, earlier, minute) }
-  })
-}
-
-// All day long, at most one of a person's visits changes an answer's votes or its readers.
-pub proof fn nobody_votes_twice(
-  contest: Contest,
-  method: Method,
-  id: AnswerId,
-  one: Int,
-  other: Int,
-) {
-  require 0 <= one < other < day_length and is_same_person(contest.setup, one, other)
-
-  spec visits = contest.run(method).visits
-  claim visits[one].tallies[id] == day.found_at(one, visits, contest.setup.answers)[id]
-    or visits[other].tallies[id] == day.found_at(other, visits, contest.setup.answers)[id]
-
-  is_read_once_posted(contest, method, id, one)
-  one_more_reader(contest, method, id, other)
-}
-
-// At any time of day, an answer's readers are the people who have reached it, once each. That's the
-// number that ends a trial.
-pub proof fn readers_are_people(contest: Contest, method: Method, id: AnswerId, now: Int) {
-  require 0 <= now <= day_length
-
-  spec visits = contest.run(method).visits
-  claim day.found_at(now, visits, contest.setup.answers)[id].readers
-    == people(contest.setup, now, minute => visits[minute].reached(id))
-
-  if now > 0 {
-    spec posted = contest.setup.answers[id].posted
-    readers_are_people(contest, method, id, now - 1)
-    one_more_reader(contest, method, id, now - 1)
-    prove every minute in 0..day_length {
-      if contest.setup.is_moderator_at(minute) { visits[minute].reached(id) == (minute >= posted) }
-    } by {
-      is_read_once_posted(contest, method, id, minute)
-    }
-
-    one_more_person(contest.setup, now - 1, posted, minute => visits[minute].reached(id))
-  }
-}
+import ./one_vote { readers_are_people }
 
 // A method's count, and the number that it's out of, have each person once.
 pub proof fn nobody_is_counted_twice(contest: Contest, method: Method) {
@@ -110,40 +62,6 @@ pub proof fn zero_means_unread(contest: Contest, method: Method) {
   }
 }
 
-// Whether this minute's visitor is the moderator, and has been here already since `since`.
-spec fn is_back(setup: Setup, now: Int, since: Int) -> Bool {
-  setup.is_moderator_at(now) and now - 60 >= since
-}
-
-proof fn only_moderator_returns(contest: Contest, method: Method, now: Int, since: Minute) {
-  require 0 <= now < day_length
-
-  claim contest.run(method).visits[now].visitor.was_here_since(since)
-    == is_back(contest.setup, now, since)
-}
-
-// Nobody reaches an answer before it's posted, and after that anyone who doesn't give up does.
-proof fn is_read_once_posted(contest: Contest, method: Method, id: AnswerId, now: Int) {
-  require 0 <= now < day_length
-
-  spec setup = contest.setup
-  spec visits = contest.run(method).visits
-  spec is_posted = setup.answers[id].posted <= now
-  claim if visits[now].reached(id) { is_posted }
-  claim if is_posted and (setup.patience == 100 or setup.is_moderator_at(now)) {
-    visits[now].reached(id)
-  }
-
-  day.answer_appears_when_posted(
-    visits,
-    setup.ranking(method),
-    setup.answers,
-    setup.visitors(),
-    id,
-    now,
-  )
-}
-
 proof fn best_is_read_once_posted(contest: Contest, method: Method, now: Int) {
   require 0 <= now < day_length
 
@@ -160,43 +78,6 @@ proof fn best_is_read_once_posted(contest: Contest, method: Method, now: Int) {
   } by {
     is_read_once_posted(contest, method, id, now)
   }
-}
-
-// A visit leaves an answer's tally alone, unless it adds a reader who is new to it.
-proof fn one_more_reader(contest: Contest, method: Method, id: AnswerId, now: Int) {
-  require 0 <= now < day_length
-
-  spec setup = contest.setup
-  spec visits = contest.run(method).visits
-  spec found = day.found_at(now, visits, setup.answers)[id]
-  claim if visits[now].reached(id) and not is_back(setup, now, setup.answers[id].posted) {
-    visits[now].tallies[id].readers == found.readers + 1
-  } else {
-    visits[now].tallies[id] == found
-  }
-
-  only_moderator_returns(contest, method, now, setup.answers[id].posted)
-  day.counts_are_of_visitors(
-    visits,
-    setup.ranking(method),
-    setup.answers,
-    setup.visitors(),
-    id,
-    now,
-  )
-}
-
-// If the moderator passes the test from `since` on, she's new to it on just one visit.
-proof fn one_more_person(setup: Setup, now: Int, since: Minute, test: fn(Int) -> Bool) {
-  require 0 <= now < day_length
-  require every minute in 0..day_length {
-    if setup.is_moderator_at(minute) { test(minute) == (minute >= since) }
-  }
-
-  claim people(setup, now + 1, test)
-    == people(setup, now, test) + Int(test(now) and not is_back(setup, now, since))
-
-  if is_back(setup, now, since) { prove setup.is_moderator_at(now - 60) }
 }
 
 proof fn counted_so_far(contest: Contest, method: Method, now: Int) {
