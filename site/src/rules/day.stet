@@ -152,7 +152,8 @@ pub proof fn counts_are_of_visitors(
   }
 }
 
-// An answer is on every page from the minute that it's posted, once, and is never read before then.
+// An answer is on every page from the minute that it's posted, once. It's never read before then,
+// and from then on it's read by everyone who doesn't give up.
 pub proof fn answer_appears_when_posted(
   visits: [Visit],
   ranking: Ranking,
@@ -165,32 +166,13 @@ pub proof fn answer_appears_when_posted(
 
   claim visits[now].page.count(tally => tally.answer == id) == Int(answers[id].posted <= now)
   claim if visits[now].reached(id) { answers[id].posted <= now }
+  claim if answers[id].posted <= now and crowd[now].depth == answer_count {
+    visits[now].reached(id)
+  }
 
   counts_are_of_visitors(visits, ranking, answers, crowd, id, now)
   spec found = found_at(now, visits, answers)
   spec posted = found.filter(tally => tally.posted <= now)
   prove is_permutation(visits[now].page, posted)
   prove posted.count(tally => tally.answer == id) == Int(answers[id].posted <= now)
-}
-
-// Only those who come once an answer is posted can read it, and they all do if nobody gives up.
-pub proof fn readers_come_after_posting(
-  visits: [Visit],
-  ranking: Ranking,
-  answers: Answers,
-  crowd: [Visitor],
-  id: AnswerId,
-  now: Int,
-) {
-  require is_day(visits, ranking, answers, crowd) and 0 <= now <= visits.size
-
-  spec readers = visits[..now].count(visit => visit.reached(id))
-  spec comers = max(now - answers[id].posted, 0)
-  claim readers <= comers
-  claim if (every visitor in crowd { visitor.depth == answer_count }) { readers == comers }
-
-  if now > 0 {
-    readers_come_after_posting(visits, ranking, answers, crowd, id, now - 1)
-    answer_appears_when_posted(visits, ranking, answers, crowd, id, now - 1)
-  }
 }

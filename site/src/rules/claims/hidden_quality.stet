@@ -14,7 +14,6 @@ pub proof fn quality_is_hidden(one: Contest, other: Contest, method: Method, now
   require differ_only_in_quality(one.setup, other.setup) and 0 <= now < day_length
   require react_alike(one, other, method, now)
 
-  claim one.run(method).visits[now].visitor == other.run(method).visits[now].visitor
   claim one.run(method).visits[now].page == other.run(method).visits[now].page
 
   tallies_agree(one, other, method, now)

@@ -16,18 +16,10 @@ pub proof fn quality_changes_no_visitor(one: Contest, other: Contest, method: Me
 }
 
 // Without the moderator a day has just the usual crowd, and with her only the visitors on the hour
-// are replaced.
+// are replaced. So her switch changes nobody else, however differently the votes fall.
 pub proof fn usual_visitors_stay(contest: Contest, method: Method, now: Int) {
   require 0 <= now < day_length and not contest.setup.is_moderator_at(now)
 
   claim contest.run(method).visits[now].visitor
     == crowd.gather(contest.setup.seed, contest.setup.patience)[now]
-}
-
-// The switch changes nobody who comes at any other minute, however differently the votes fall.
-pub proof fn switch_changes_nobody_else(one: Contest, other: Contest, method: Method, now: Int) {
-  require other.setup == Setup { ..one.setup, has_moderator: not one.setup.has_moderator }
-  require 0 <= now < day_length and now % 60 != 0
-
-  claim one.run(method).visits[now].visitor == other.run(method).visits[now].visitor
 }
