@@ -71,7 +71,7 @@ view MethodLane(run: Run) {
       </h3>
       <p>{methods.rule(run.method, state.setup.trial_length)}</p>
     </div>
-    <Positions visits={run.visits} setup={state.setup}/>
+    <Positions run={run} setup={state.setup}/>
     <div class="count">
       <span><b>"{run.shown}"</b>" {say(:out_of(@audience))}"</span>
       <meter max={max(@audience, 1)} value={run.shown} aria-hidden="true"></meter>

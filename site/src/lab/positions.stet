@@ -1,6 +1,7 @@
 // One method's day: where each answer stood on the page, and which visitors reached a best one.
 import messages
 import ../parts/cast { Badge }
+import ../rules/contest { Run, Sight }
 import ../rules/day { Visit }
 import ../rules/setups { Setup }
 import ../rules/tally { AnswerId, answer_count, day_length }
@@ -13,33 +14,30 @@ table Say                | text: Literal? {
 
 Say is translated
 
-pub view Positions(visits: [Visit], setup: Setup) {
-  live best = setup.best_answers()
-  live posted = setup.best_posted()
-
+pub view Positions(run: Run, setup: Setup) {
   <div class="positions" aria-hidden="true">
     <svg class="lines" viewBox="0 -0.5 {day_length} {answer_count}" preserveAspectRatio="none">
       for answer in 0..answer_count if not setup.is_best(answer) {
-        <path class="author-{answer}" d={line(visits, answer)}/>
+        <path class="author-{answer}" d={line(run.visits, answer)}/>
       }
       // A best answer's line is on top, with a gold band behind it.
-      for answer in @best {
-        path = line(visits, answer)
+      for answer in setup.best_answers() {
+        path = line(run.visits, answer)
         <path class="author-{answer} best" d={path}/>
         <path class="author-{answer}" d={path}/>
       }
     </svg>
     <div class="finish">
-      for tally in visits[day_length - 1].page {
+      for tally in run.visits[day_length - 1].page {
         <span class.best={setup.is_best(tally.answer)}><Badge answer={tally.answer}/></span>
       }
     </div>
     <svg class="ticks" viewBox="0 0 {day_length} 1" preserveAspectRatio="none">
-      <rect x={@posted} width={day_length} height="1"/>
-      <path d={ticks(visits, visit => visit.first_reached_any(@best, @posted))}/>
+      <rect x={setup.best_posted()} width={day_length} height="1"/>
+      <path d={ticks(run.sights, :first)}/>
       // The moderator has one tick, so her later visits are gaps.
       if setup.has_moderator {
-        <path class="gaps" d={ticks(visits, visit => visit.visitor.was_here_since(@posted))}/>
+        <path class="gaps" d={ticks(run.sights, :repeat)}/>
       }
     </svg>
   </div>
@@ -71,10 +69,10 @@ fn line(visits: [Visit], answer: AnswerId) -> Text {
   if previous is none { "" } else { "{path}H{visits.size}" }
 }
 
-fn ticks(visits: [Visit], is_marked: fn(Visit) -> Bool) -> Text {
+fn ticks(sights: [Sight], marked: Sight) -> Text {
   var path = ""
-  for minute, visit in visits {
-    if is_marked(visit) { path.add("M{minute} 0h1v1h-1z") }
+  for minute, sight in sights {
+    if sight == marked { path.add("M{minute} 0h1v1h-1z") }
   }
 
   path

@@ -1,25 +1,18 @@
 import test_tabs { css }
 import ../helpers { counts, moderated_story_day, open_revealed, tick_counts }
-import ../rules/crowd { Visitor }
-import ../rules/tally { Tally }
-
-// A visit by someone who reads only the top answer.
-fn glance(order: [AnswerId]) -> Visit {
-  Visit {
-    visitor: Visitor { depth: 1, standards: [none; answer_count] },
-    page: order.map(answer => Tally { answer, posted: 0 }),
-    tallies: [],
-  }
-}
+import ../rules/samples { glance }
 
 test "a line starts when its answer is posted, and steps when it moves" {
   visits = [glance([0]), glance([0, 1]), glance([0, 1]), glance([1, 0])]
   expect line(visits, 0) == "M0 0H3V1H4"
   expect line(visits, 1) == "M1 1H3V0H4"
   expect line(visits, 2) == ""
-  expect ticks(visits, visit => visit.first_reached_any([1], 0)) == "M3 0h1v1h-1z"
-  expect ticks(visits[2..], visit => visit.first_reached_any([0, 1], 0))
-    == "M0 0h1v1h-1zM1 0h1v1h-1z"
+}
+
+test "a strip has a tick at each minute with the sight that it marks" {
+  expect ticks([:missed, :missed, :missed, :first], :first) == "M3 0h1v1h-1z"
+  expect ticks([:first, :first, :repeat], :first) == "M0 0h1v1h-1zM1 0h1v1h-1z"
+  expect ticks([:first, :first, :repeat], :repeat) == "M2 0h1v1h-1z"
 }
 
 test "each method's drawing is of its own day" with test_tabs {

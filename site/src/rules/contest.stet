@@ -5,8 +5,13 @@ import ./ranking { Method, Ranking }
 import ./setups { Setup }
 import ./tally { AnswerId }
 
-// One method's day. `shown` is how many people read as far as a best answer.
-pub data Run { key method: Method, visits: List<Visit>, shown: Int }
+// Whether a visit reached no best answer, was its visitor's first sight of one, or was made by
+// someone who had seen one already. Only a first sight counts, so nobody is counted twice.
+pub type Sight = missed | first | repeat
+
+// One method's day, with a visit and a sight for each minute. `shown` is how many people read as
+// far as a best answer.
+pub data Run { key method: Method, visits: List<Visit>, sights: List<Sight>, shown: Int }
 
 pub type Contest { pub readonly setup: Setup, pub readonly runs: List<Run> }
   // Every method takes part, and all of them face the same answers and the same visitors.
@@ -48,14 +53,22 @@ fn run_method(method: Method, setup: Setup, visitors: [Visitor]) -> Run {
     and day.is_day(result.visits, setup.ranking(method), setup.answers, visitors)
   claim result.shown == result.visits.count(visit => first_saw_a_best(visit, setup))
 
-  (best, posted) = (setup.best_answers(), setup.best_posted())
   visits = day.play(setup.ranking(method), setup.answers, visitors)
-  prove every visit in visits {
-    visit.first_reached_any(best, posted) == first_saw_a_best(visit, setup)
-  }
+  sights = sights_of_best(visits, setup)
+  Run { method, visits, sights, shown: sights.count(sight => sight == :first) }
+}
 
-  shown = visits.count(visit => visit.first_reached_any(best, posted))
-  Run { method, visits, shown }
+fn sights_of_best(visits: [Visit], setup: Setup) -> List<Sight> {
+  claim result.size == visits.size
+  claim every at, visit in visits { (result[at] == :first) == first_saw_a_best(visit, setup) }
+
+  (best, posted) = (setup.best_answers(), setup.best_posted())
+  visits.map(visit => {
+    // Only the moderator comes back, and she reads the whole page. So if she has been here since a
+    // best answer was posted, she has seen it.
+    if visit.visitor.was_here_since(posted) { return :repeat }
+    if best.any(answer => visit.reached(answer)) { :first } else { :missed }
+  })
 }
 
 pub fn Contest.run(self, method: Method) -> read Run {

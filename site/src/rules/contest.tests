@@ -1,5 +1,5 @@
 import ./crowd { Quality }
-import ./helpers { moderated_story }
+import ./samples { glance, moderated_story }
 import ./judging
 import ./story
 import ./tally { AnswerId, Minute, Tally, answer_count, day_length }
@@ -11,6 +11,19 @@ test "a count is a lone best answer's own readers, or lies between several's mos
     readers = setup.best_answers().map(id => run.visits[day_length - 1].tallies[id].readers)
     expect readers.all(count => count <= run.shown) and run.shown <= readers.sum()
   }
+}
+
+test "a visit is a first sight if it reaches any of the best answers" {
+  visits = [glance([0]), glance([0, 1]), glance([0, 1]), glance([1, 0])]
+  bao_is_best = story.setup.with_quality(1, 100)
+  expect sights_of_best(visits, bao_is_best) == [:missed, :missed, :missed, :first]
+  expect sights_of_best(visits[2..], bao_is_best.with_quality(0, 100)) == [:first, :first]
+}
+
+test "the moderator's first sight of a best answer is on the next hour, and the rest are repeats" {
+  sights = Contest(Setup { ..moderated_story, patience: 0 }).run(:raw).sights
+  expect [240, 300, 301, 360, 900].map(minute => sights[minute])
+    == [:missed, :first, :missed, :repeat, :repeat]
 }
 
 fn counts_and_audience(setup: Setup) -> (List<Int>, Int) {

@@ -54,6 +54,13 @@ fn moderator_at(minute: Int) -> Visitor {
 // The day starts on the hour, at 08:00.
 pub fn is_on_the_hour(minute: Int) -> Bool { minute % 60 == 0 }
 
+// How many of the moderator's visits from this minute on aren't the first of them. The day ends on
+// the hour, so she has one visit for each whole hour that's left.
+pub fn moderator_returns_from(minute: Minute) -> Int {
+  visits = (day_length - minute) / 60
+  max(visits - 1, 0)
+}
+
 // Returns who comes in each minute. The whole crowd is drawn before the moderator takes anyone's
 // place, so she uses up nobody else's luck.
 pub fn roster(seed: Int, patience: Patience, has_moderator: Bool) -> List<Visitor> {

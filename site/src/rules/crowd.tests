@@ -89,6 +89,16 @@ test "the moderator takes sixteen visitors' places, and only while she's asked t
   }
 }
 
+// Her last two visits are at 22:00 and 23:00, which are minutes 840 and 900.
+test moderator_returns_from {
+  0   => 15
+  1   => 14
+  840 => 1
+  841 => 0
+  900 => 0
+  960 => 0
+}
+
 test "the moderator reads all five answers, and votes each up from a quality of 70" {
   moderator = moderator_at(each(0, 60, 900))
   expect moderator.depth == 5

@@ -21,12 +21,6 @@ pub fn Visit.reached(self, answer: AnswerId) -> Bool {
   @page[..min(@visitor.depth, @page.size)].any(tally => tally.answer == answer)
 }
 
-// Whether this is the visit on which its visitor first reached any of these answers, the earliest
-// of which was posted at `since`.
-pub fn Visit.first_reached_any(self, answers: [AnswerId], since: Minute) -> Bool {
-  answers.any(answer => @reached(answer)) and not @visitor.was_here_since(since)
-}
-
 pub fn Visit.reaction(self, answer: AnswerId, answers: Answers) -> Reaction {
   claim (result == :unreached) == not @reached(answer)
   claim (result == :already_voted)

@@ -1,4 +1,4 @@
-import ./helpers { moderated_story }
+import ./samples { moderated_story }
 
 expect write(story.setup) == "279-40-30-0-40-120-300-600"
 expect write(story.setup.with_quality(3, 75)) == "q-279-40-30-0-40-120-300-600-65-55-72-75-40-q"

@@ -102,9 +102,9 @@ pub fn Setup.best_posted(self) -> Minute {
   @answers[@earliest_best()].posted
 }
 
-// How many people come once a best answer has been posted.
+// How many people come once a best answer has been posted. That's one for each visit, except when
+// the moderator comes back.
 pub fn Setup.audience(self) -> Int {
-  minutes = day_length - @best_posted()
-  repeat_visits = if @has_moderator { max(minutes / 60 - 1, 0) } else { 0 }
-  minutes - repeat_visits
+  visits = day_length - @best_posted()
+  if @has_moderator { visits - crowd.moderator_returns_from(@best_posted()) } else { visits }
 }

@@ -19,6 +19,10 @@ pub spec fn people(setup: Setup, until: Int, test: fn(Int) -> Bool) -> Int {
   })
 }
 
+// The minute of the moderator's first visit at or after this one, which is the next on the hour.
+// It's `day_length` if she has made her last.
+pub spec fn first_moderator_visit(from: Int) -> Int { (from + 59) / 60 * 60 }
+
 // Whether this minute's visitor is the moderator, and has been here already since `since`.
 pub spec fn is_back(setup: Setup, now: Int, since: Int) -> Bool {
   setup.is_moderator_at(now) and now - 60 >= since

@@ -8,7 +8,8 @@ import ../ranking { Method }
 import ../setups { Setup }
 import ../tally { AnswerId, day_length }
 import ./counting {
-  is_read_once_posted, one_more_person, one_more_reader, only_moderator_returns, people,
+  first_moderator_visit, is_read_once_posted, one_more_person, one_more_reader,
+  only_moderator_returns, people,
 }
 import ./one_vote { readers_are_people }
 
@@ -55,7 +56,7 @@ pub proof fn zero_means_unread(contest: Contest, method: Method) {
   spec run = contest.run(method)
   claim (run.shown == 0) == every visit in run.visits { not saw_a_best(visit, setup) }
 
-  spec first = (setup.best_posted() + 59) / 60 * 60
+  spec first = first_moderator_visit(setup.best_posted())
   if first < day_length {
     best_is_read_once_posted(contest, method, first)
     only_moderator_returns(contest, method, first, setup.best_posted())
@@ -102,10 +103,10 @@ proof fn counted_so_far(contest: Contest, method: Method, now: Int) {
   }
 }
 
-// The audience before `now`.
+// The audience before `now`: one for each minute, but just one for all of the moderator's visits.
 spec fn comers(setup: Setup, now: Int) -> Int {
-  hours = (now + 59) / 60 - (setup.best_posted() + 59) / 60
-  max(now - setup.best_posted(), 0) - if setup.has_moderator { max(hours - 1, 0) } else { 0 }
+  her_visits = (first_moderator_visit(now) - first_moderator_visit(setup.best_posted())) / 60
+  max(now - setup.best_posted(), 0) - if setup.has_moderator { max(her_visits - 1, 0) } else { 0 }
 }
 
 proof fn comers_are_people(setup: Setup, now: Int) {
@@ -147,7 +148,9 @@ proof fn slighted_so_far(contest: Contest, method: Method, id: AnswerId, now: In
 
   // The moderator may have been counted for an earlier best answer, and be yet to read this one.
   spec is_ahead = setup.has_moderator
-    and (setup.best_posted() + 59) / 60 * 60 < now <= (setup.answers[id].posted + 59) / 60 * 60
+    and first_moderator_visit(setup.best_posted())
+      < now
+      <= first_moderator_visit(setup.answers[id].posted)
   claim counted >= readers + Int(is_ahead)
   claim if (every other: AnswerId { other == id or not setup.is_best(other) }) {
     counted == readers
