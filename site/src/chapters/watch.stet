@@ -55,8 +55,10 @@ pub view Watch() {
 }
 
 view Narration(visit: Visit) {
-  ending =
-    Say.last_beat(visit.tallies[0].readers, visit.tallies[story.setup.earliest_best()].readers)
+  ending = Say.last_beat(
+    visit.tallies[story.ah_fei].readers,
+    visit.tallies[story.setup.earliest_best()].readers,
+  )
 
   <div class="narration">
     <div class="clock">

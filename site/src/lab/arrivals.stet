@@ -39,7 +39,7 @@ view Arrival(answer: AnswerId) {
         aria-label={say(:arrival_of(cast.name(answer)))}
         aria-valuetext={@time}
         position={@posted}
-        on.slide={state.move_arrival(answer, value)}
+        on.slide={state.load(state.setup.with_arrival(answer, value))}
       />
       <div class="lifetime" style.left="{format.share_of_day(@posted)}%">
         <span class="knob">

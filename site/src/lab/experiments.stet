@@ -1,8 +1,7 @@
 // Days to try, which between them have different winners.
 import messages
 import ../rules/setups { Setup }
-import ../rules/story
-import ../rules/tally { Minute, answer_count }
+import ../rules/story { ah_fei, auntie_ding, ermao, little_bao, teacher_chen }
 import ./state
 
 table Experiment | text: Literal? {
@@ -20,19 +19,17 @@ Experiment is translated
 fn Experiment.setup(self) -> Setup {
   match self {
     :original => story.setup
-    :best_first => arriving_at([300, 40, 120, 0, 600])
-    :nobody_scrolls => Setup { ..story.setup, patience: 0 }
-    :long_queue => Setup { ..arriving_at([0, 10, 20, 40, 30]), trial_length: 200 }
-    :everyone_reads => Setup { ..story.setup, patience: 100 }
-    :close_call => story.setup.with_quality(3, 75)
-    :first_is_best => story.setup.with_quality(0, 95)
+    :best_first => story.setup.with_arrival(auntie_ding, 0).with_arrival(ah_fei, 300)
+    :nobody_scrolls => story.setup.with_patience(0)
+    :long_queue => story.setup.with_trial_length(200)
+      .with_arrival(little_bao, 10)
+      .with_arrival(teacher_chen, 20)
+      .with_arrival(ermao, 30)
+      .with_arrival(auntie_ding, 40)
+    :everyone_reads => story.setup.with_patience(100)
+    :close_call => story.setup.with_quality(auntie_ding, 75)
+    :first_is_best => story.setup.with_quality(ah_fei, 95)
   }
-}
-
-fn arriving_at(times: [Minute; answer_count]) -> Setup {
-  var setup = story.setup
-  for answer, time in times { setup.answers[answer].posted = time }
-  setup
 }
 
 pub view Experiments() {

@@ -1,5 +1,7 @@
 import test_tabs { css }
-import ../helpers { authors, counts, has_link, moderator_switch, open_revealed, shares, verdict }
+import ../helpers {
+  authors, counts, has_link, long_queue_day, moderator_switch, open_revealed, shares, verdict,
+}
 
 with test_tabs
 
@@ -17,7 +19,7 @@ test "when the best answer comes first, trials only get in its way" {
 test "cautious approval wins when the best answer has to queue behind four long trials" {
   tab = open_revealed()
   tab.click("A queue for long trials")
-  expect counts(tab) == ["180", "692", "485"]
+  expect counts(tab) == ["180", "692", "485"] and has_link(tab, long_queue_day)
   expect verdict(tab)
     == "Cautious approval showed the best answer most often. "
       + "692 visitors reached it, 207 more than with Newcomer’s trial."
@@ -88,7 +90,7 @@ test "when the first answer really is best, trials only get in its way" {
 
 test "a ready-made day keeps none of the reader's qualities" {
   tab = open_revealed()
-  for (day, ah_fei, auntie_ding) in [
+  for (day, first, fourth) in [
     ("The day you watched", 65, 92),
     ("She grabs the sofa", 65, 92),
     ("Nobody scrolls", 65, 92),
@@ -100,7 +102,7 @@ test "a ready-made day keeps none of the reader's qualities" {
     tab.type("Ermao’s quality", "100")
     expect tab.count(css("[aria-pressed=true]")) == 0
     tab.click(day)
-    expect tab.texts(css(".percent")).join(" ") == "{ah_fei}% 55% 72% {auntie_ding}% 40%"
+    expect tab.texts(css(".percent")).join(" ") == "{first}% 55% 72% {fourth}% 40%"
     expect tab.texts(css("[aria-pressed=true]")).join(" ") == day
   }
 }

@@ -40,7 +40,7 @@ view Dial(answer: AnswerId) {
       class="icon ghost"
       aria-label={say(:lower(@name))}
       disabled={@quality == 0}
-      on.click={state.set_quality(answer, @quality - 1)}
+      on.click={state.load(state.setup.with_quality(answer, @quality - 1))}
     >
       <Icon name={icons.minus}/>
     </button>
@@ -49,7 +49,7 @@ view Dial(answer: AnswerId) {
       class="icon ghost"
       aria-label={say(:raise(@name))}
       disabled={@quality == 100}
-      on.click={state.set_quality(answer, @quality + 1)}
+      on.click={state.load(state.setup.with_quality(answer, @quality + 1))}
     >
       <Icon name={icons.plus}/>
     </button>
@@ -59,7 +59,7 @@ view Dial(answer: AnswerId) {
       aria-label={say(:quality_of(@name))}
       aria-valuetext="{@quality}%"
       position={@quality}
-      on.slide={state.set_quality(answer, value)}
+      on.slide={state.load(state.setup.with_quality(answer, value))}
     />
   </div>
 }

@@ -1,8 +1,7 @@
-// The settings other than the arrival times.
+// The visitors' patience, the trial's length, the moderator's switch and the crowd.
 import icons { Icon }
 import messages
 import ../parts/slider { Slider }
-import ../rules/setups { Setup }
 import ./state
 
 table Say             | text: Literal? {
@@ -25,7 +24,7 @@ pub view Settings() {
         step="5"
         aria-label={say(:patience)}
         position={state.setup.patience}
-        on.slide={state.load(Setup { ..state.setup, patience: value })}
+        on.slide={state.load(state.setup.with_patience(value))}
       />
     </label>
     <label>
@@ -36,7 +35,7 @@ pub view Settings() {
         step="5"
         aria-label={say(:trial_length)}
         position={state.setup.trial_length}
-        on.slide={state.load(Setup { ..state.setup, trial_length: value })}
+        on.slide={state.load(state.setup.with_trial_length(value))}
       />
     </label>
     <label>
@@ -44,7 +43,7 @@ pub view Settings() {
         type="checkbox"
         role="switch"
         checked={state.setup.has_moderator}
-        on.change={state.load(Setup { ..state.setup, has_moderator: checked })}
+        on.change={state.load(state.setup.with_moderator(checked))}
       />
       {say(:moderator)}
     </label>

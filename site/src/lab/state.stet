@@ -1,10 +1,8 @@
 // The day that the reader is experimenting with. The address follows it, so a reload keeps it.
 import router
 import ../rules/contest { Contest }
-import ../rules/crowd { Quality }
 import ../rules/link { OpenDay }
 import ../rules/setups { Setup }
-import ../rules/tally { AnswerId, Minute }
 
 var day = day_in_address()
 
@@ -13,16 +11,6 @@ pub live is_link_damaged = @day.is_link_damaged
 pub live outcome = Contest(@setup)
 
 pub fn load(next: Setup) { @day.change(next) }
-
-pub fn move_arrival(answer: AnswerId, posted: Minute) {
-  var next = copy @setup
-  next.answers[answer].posted = posted
-  load(next)
-}
-
-pub fn set_quality(answer: AnswerId, quality: Quality) {
-  load(@setup.with_quality(answer, quality))
-}
 
 pub fn query() -> Href { router.with_current_query("?day={link.write(@setup)}") }
 

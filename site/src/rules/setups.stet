@@ -31,6 +31,8 @@ pub fn Setup.ranking(self, method: Method) -> Ranking {
   Ranking { method, trial_length: @trial_length }
 }
 
+// Each `with_` function is one change that the reader can make to a day.
+
 pub fn Setup.with_quality(self, answer: AnswerId, quality: Quality) -> Setup {
   claim differ_only_in_quality(self, result)
   claim every id: AnswerId {
@@ -42,10 +44,19 @@ pub fn Setup.with_quality(self, answer: AnswerId, quality: Quality) -> Setup {
   changed
 }
 
-pub spec fn differ_only_in_quality(one: Setup, other: Setup) -> Bool {
-  other == Setup { ..one, answers: other.answers }
-    and every id: AnswerId { one.answers[id].posted == other.answers[id].posted }
+pub fn Setup.with_arrival(self, answer: AnswerId, posted: Minute) -> Setup {
+  var changed = self
+  changed.answers[answer].posted = posted
+  changed
 }
+
+pub fn Setup.with_patience(self, patience: Patience) -> Setup { Setup { ..self, patience } }
+
+pub fn Setup.with_trial_length(self, trial_length: TrialLength) -> Setup {
+  Setup { ..self, trial_length }
+}
+
+pub fn Setup.with_moderator(self, has_moderator: Bool) -> Setup { Setup { ..self, has_moderator } }
 
 pub fn Setup.with_next_crowd(self) -> Setup {
   // Only the crowd changes, and none comes round again until all of the others have.
@@ -107,4 +118,9 @@ pub fn Setup.best_posted(self) -> Minute {
 pub fn Setup.audience(self) -> Int {
   visits = day_length - @best_posted()
   if @has_moderator { visits - crowd.moderator_returns_from(@best_posted()) } else { visits }
+}
+
+pub spec fn differ_only_in_quality(one: Setup, other: Setup) -> Bool {
+  other == Setup { ..one, answers: other.answers }
+    and every id: AnswerId { one.answers[id].posted == other.answers[id].posted }
 }

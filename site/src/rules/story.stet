@@ -5,6 +5,13 @@ import ./ranking { Ranking }
 import ./setups { Setup }
 import ./tally { AnswerId, Tally, day_length }
 
+// The answers' ids, by author.
+pub const ah_fei: AnswerId = 0
+pub const little_bao: AnswerId = 1
+pub const teacher_chen: AnswerId = 2
+pub const auntie_ding: AnswerId = 3
+pub const ermao: AnswerId = 4
+
 pub const setup = Setup {
   answers: [
     Answer { posted: 0, quality: 65 },
