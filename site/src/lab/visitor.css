@@ -1,8 +1,6 @@
 header { display: flex; flex-wrap: wrap; align-items: center; gap: 0.75rem 2.25rem }
 header > :first-child { flex: 3 1 30rem }
-header p { display: grid; font-size: 0.9rem }
-header p > span, header p::after { grid-area: 1 / 1 }
-header p::after { content: attr(data-longest); visibility: hidden }
+header :global(p) { font-size: 0.9rem }
 .chooser { display: flex; flex: 1 1 16rem; align-items: center; gap: 0.5rem }
 .chooser :global(input) { flex: 1; min-width: 0 }
 

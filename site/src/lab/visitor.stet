@@ -6,6 +6,7 @@ import ../parts/cast { Badge }
 import ../parts/format
 import ../parts/methods
 import ../parts/slider { Slider }
+import ../parts/steady { SteadyParagraph }
 import ../rules/crowd { moderator_standard }
 import ../rules/day { Visit }
 import ../rules/ranking { Method }
@@ -37,13 +38,11 @@ pub view OneVisitor() {
     <header>
       <div>
         <h3>{say(:title)}</h3>
-        // Room is kept for the moderator's words, so that the chooser isn't pushed from under a
-        // finger.
-        <p class="muted" data-longest={if state.setup.has_moderator { @moderator } else { "" }}>
-          <span>
-            {if state.setup.is_moderator_at(@minute) { @moderator } else { @portrait }}
-          </span>
-        </p>
+        <SteadyParagraph
+          class="muted"
+          words={if state.setup.is_moderator_at(@minute) { @moderator } else { @portrait }}
+          longest={if state.setup.has_moderator { @moderator } else { "" }}
+        />
       </div>
       <Chooser minute={edit @minute}/>
     </header>

@@ -1,8 +1,6 @@
 header { max-width: 50rem }
 h2 { display: flex; align-items: center; gap: 0.7rem; font-size: clamp(1.45rem, 3vw, 2rem); line-height: 1.15 }
-p { display: grid; margin-top: 0.5rem; color: var(--muted-foreground); font-size: 1.05rem }
-p > span, p::after { grid-area: 1 / 1 }
-p::after { content: attr(data-longest); visibility: hidden }
+header :global(p) { margin-top: 0.5rem; color: var(--muted-foreground); font-size: 1.05rem }
 
 .step {
   display: grid;
