@@ -1,4 +1,4 @@
-main {
+.story {
   display: grid;
   grid-template-columns: minmax(0, 1fr);
   gap: clamp(3rem, 7vw, 5.5rem);

@@ -10,7 +10,7 @@ import ./chapters/playback
 import ./chapters/replay { Replay }
 import ./chapters/watch { Watch }
 import ./parts/language { LanguageLink }
-import ./parts/presses
+import ./parts/presses { GuardedMain }
 import ./parts/steamers { Steamers }
 
 // Nothing calls these, but `must be proved` covers only the files that the page imports.
@@ -36,7 +36,7 @@ view ChineseFile() at "/index.zh.html" { <Story/> }
 
 view Story() {
   <title>{say(:title)}</title>
-  <main on.mount={presses.guard(element)} on.pointerdown={presses.land(event.time_stamp)}>
+  <GuardedMain class="story">
     <div class="opening">
       <header>
         <LanguageLink/>
@@ -53,7 +53,7 @@ view Story() {
       <Luck/>
       <Closing/>
     }
-  </main>
+  </GuardedMain>
 }
 
 fn start_watching() {
@@ -67,5 +67,5 @@ fn skip_to_replay(pressed_at: F64) {
   Window.scroll_to("replay")
 
   // A control is now where the button was, and the second half of a double tap mustn't work it.
-  presses.ignore_until(pressed_at + 500.0)
+  presses.ignore_second_tap(pressed_at)
 }

@@ -1,4 +1,4 @@
-// A finger that scrolls over a slider. The scripts in test/ try glides and pinches.
+// A finger on a slider. The scripts in test/ try glides and whole pinches.
 import test_tabs { css, wait }
 import ../helpers { counts, open_on_phone }
 
@@ -58,4 +58,21 @@ test "on a phone, scrolling with a finger on an arrival's track leaves the day a
   tab.finger_up()
   expect tab.bounding_box(track).y < before.y
   expect tab.texts(css(".best .time")) == ["13:00"] and counts(tab) == ["112", "521", "638"]
+}
+
+test "a second finger puts a slider back where its drag began, and not where the page opened" {
+  tab = open_on_phone()
+  slider = "Ermao’s quality"
+  tab.type(slider, "20")
+  tab.focus(slider)
+  wait(1s)
+  box = tab.bounding_box(slider)
+  tab.finger_down(slider, box.width * 0.5, box.height / 2.0)
+  tab.finger_move(slider, box.width - 1.0, box.height / 2.0)
+  expect tab.value(slider) == "100"
+  tab.finger_down(slider, box.width * 0.3, box.height / 2.0, finger: 2)
+  tab.finger_up(finger: 2)
+  tab.finger_up()
+  wait(1s)
+  expect tab.value(slider) == "20"
 }
